@@ -8,9 +8,11 @@ must terminate
 
 import ./jitter
 import ./serial_time
+import ./window
 
 pub type Serial = serial_time.Serial
 pub type Span = serial_time.Span
+pub type Window = window.Window
 
 // Returns the seed for one record set's signature. Signatures that share a seed get the same
 // jitter, so keep one seed for the zone, and call this for each record set. The owner's name can be
