@@ -7,12 +7,68 @@ must not panic
 must terminate
 
 import ./jitter
-import ./serial_time
+import ./serial_time { max_span }
 import ./window
 
 pub type Serial = serial_time.Serial
 pub type Span = serial_time.Span
 pub type Window = window.Window
+
+// An operator's settings for a zone, all in seconds.
+pub data Policy {
+  // How long a signature lasts from the time that it's planned, before jitter.
+  validity: u32,
+  // The most that jitter may take off the validity. It never adds to it.
+  max_jitter: u32,
+  // How far a resolver's clock may be from the signer's, in either direction.
+  skew: u32,
+  // How long an old signature may still be served after its refresh time, while the signer is busy
+  // or down and while the new one reaches every server.
+  grace: u32,
+}
+
+pub type PolicyError = window_too_long | validity_too_short
+
+PolicyError is Shown {
+  fn text(self) -> Text {
+    match self {
+      :window_too_long =>
+        "validity plus skew must be under 2^31 seconds, or times can't be compared"
+      :validity_too_short => "validity must be more than max_jitter plus skew plus grace"
+    }
+  }
+}
+
+// A policy that has been checked.
+pub type Planner { pub readonly policy: Policy }
+  claim not is_too_long(@policy) and not is_too_short(@policy)
+
+spec fn is_too_long(policy: Policy) -> Bool { policy.skew + policy.validity >= 1 << 31 }
+
+spec fn is_too_short(policy: Policy) -> Bool {
+  policy.validity <= policy.max_jitter + policy.skew + policy.grace
+}
+
+pub fn Planner.new(policy: Policy) -> Planner fails PolicyError {
+  claim fails == (is_too_long(policy) or is_too_short(policy))
+  claim if succeeds { result.policy == policy }
+
+  // Resolvers would take such a signature's expiry to be before its inception.
+  if Int(policy.skew) + policy.validity > max_span { fail :window_too_long }
+
+  // Such a signature could be due as soon as it's made, so the signer would never finish.
+  if shortest_room(policy) <= 0 { fail :validity_too_short }
+  Planner { policy }
+}
+
+// Returns the longest time-to-live that the policy has room for. That's what's left when jitter is
+// at its greatest, less the one second that keeps a new signature from being due at once.
+pub fn Planner.max_ttl(self) -> u32 { u32(shortest_room(@policy) - 1) }
+
+// Returns the seconds that are left to share between the wait for the refresh and the time-to-live.
+fn shortest_room(policy: Policy) -> Int {
+  Int(policy.validity) - policy.max_jitter - policy.skew - policy.grace
+}
 
 // Returns the seed for one record set's signature. Signatures that share a seed get the same
 // jitter, so keep one seed for the zone, and call this for each record set. The owner's name can be
