@@ -70,6 +70,55 @@ fn shortest_room(policy: Policy) -> Int {
   Int(policy.validity) - policy.max_jitter - policy.skew - policy.grace
 }
 
+// A refusal: an answer that's cached for `ttl` seconds could outlive its signature.
+pub data TtlTooLong { ttl: u32, max_ttl: u32 }
+
+TtlTooLong is Shown {
+  fn text(self) -> Text {
+    "an answer cached for {@ttl}s could outlive its signature: the policy has room for {@max_ttl}s"
+  }
+}
+
+// Plans a signature for a record set whose time-to-live is `ttl` seconds. Give each record set its
+// own seed, as `record_seed` does.
+pub fn Planner.plan(self, now: Serial, ttl: u32, seed: u64) -> Window fails TtlTooLong {
+  claim fails == (ttl + @policy.skew + @policy.grace + @policy.max_jitter >= @policy.validity)
+  claim if succeeds { follows(result, @policy, now) }
+  claim if succeeds {
+    result.refresh.seconds_until(result.expiry) is some(left)
+      and left == ttl + @policy.skew + @policy.grace
+  }
+
+  // This goes by the greatest jitter and not by the seed's. Otherwise a policy could pass a trial,
+  // and then be refused for a few unlucky records.
+  if ttl > @max_ttl() { fail TtlTooLong { ttl, max_ttl: @max_ttl() } }
+  @window(now, ttl, seed)
+}
+
+// Lays out a window that leaves room for answers that are cached for up to `ttl` seconds.
+fn Planner.window(self, now: Serial, ttl: u32, seed: u64) -> Window {
+  require ttl <= @max_ttl()
+
+  expiry = now.plus(@policy.validity - jitter.draw(seed, @policy.max_jitter))
+  Window {
+    inception: now.minus(@policy.skew),
+    refresh: expiry.minus(@policy.grace + ttl + @policy.skew),
+    expiry,
+  }
+}
+
+// What holds of every plan, whatever its time-to-live.
+spec fn follows(plan: Window, policy: Policy, now: Serial) -> Bool {
+  plan.inception.seconds_until(now) is some(backdated)
+    and backdated == policy.skew
+    and now.seconds_until(plan.expiry) is some(lifetime)
+    and policy.validity - policy.max_jitter <= lifetime <= policy.validity
+    and now.is_before(plan.refresh)
+    and plan.inception.is_before(plan.refresh)
+    and plan.refresh.is_at_or_before(plan.expiry)
+    and plan.inception.is_before(plan.expiry)
+}
+
 // Returns the seed for one record set's signature. Signatures that share a seed get the same
 // jitter, so keep one seed for the zone, and call this for each record set. The owner's name can be
 // text or in wire format, and is hashed as it's spelled.

@@ -19,3 +19,61 @@ test "a policy's margins have to leave some of its validity" {
   expect Planner.new(Policy { ..tightest, validity: 60 }) fails :validity_too_short
   expect Planner.new(Policy { ..tightest, grace: 0xffff_ffff }) fails :validity_too_short
 }
+
+test "a plan backdates inception, and counts its refresh back from a jittered expiry" {
+  // Seed 0 draws 27,691 seconds of jitter.
+  expect Planner.new(fortnight).plan(Serial { value: 1_800_000_000 }, day, 0) == Window {
+    inception: Serial { value: 1_799_996_400 },
+    refresh: Serial { value: 1_800_832_709 },
+    expiry: Serial { value: 1_801_181_909 },
+  }
+}
+
+test "a plan may cross the wrap" {
+  expect Planner.new(fortnight).plan(Serial { value: 0xffff_ffff }, day, 0) == Window {
+    inception: Serial { value: 0xffff_f1ef },
+    refresh: Serial { value: 832_708 },
+    expiry: Serial { value: 1_181_908 },
+  }
+}
+
+test "with no margins, exactly the time-to-live is left after the refresh" (now: Serial) {
+  planner = Planner.new(Policy { validity: 100, max_jitter: 0, skew: 0, grace: 0 })
+  expected = Window { inception: now, refresh: now.plus(1), expiry: now.plus(100) }
+  expect planner.plan(now, 99, 0) == expected
+}
+
+test "the longest time-to-live is the same for every time and seed" (now: Serial, seed: u64) {
+  planner = Planner.new(fortnight)
+  max_ttl = planner.max_ttl()
+  expect not planner.plan(now, max_ttl, seed).is_due(now)
+
+  ttl: u32 = each(max_ttl + 1, 0x8000_0000, 0xffff_ffff)
+  expect planner.plan(now, ttl, seed) fails TtlTooLong { ttl, max_ttl }
+}
+
+test "the longest window keeps its order" (now: Serial, seed: u64) {
+  policy = Policy { validity: 0x7fff_fff0, max_jitter: 0, skew: 15, grace: 0 }
+  plan = Planner.new(policy).plan(now, 0, seed)
+  expect plan.inception.seconds_until(plan.expiry) == max_span
+  expect plan.is_valid_at(now) and not plan.is_due(now)
+}
+
+test "a refusal says what was asked for and what would fit" {
+  expect "{TtlTooLong { ttl: 900, max_ttl: 600 }}"
+    == "an answer cached for 900s could outlive its signature: the policy has room for 600s"
+}
+
+test "ten thousand signatures made at once come due over the whole range of jitter" {
+  planner = Planner.new(fortnight)
+  is_by_name = each(true, false)
+  var due_by_minute = Map<u32, Int>()
+  for row in 0..10_000 {
+    seed = if is_by_name { record_seed(7, "host{row}.example.", 1) } else { u64(row) }
+    due_by_minute.increment(planner.plan(Serial { value: 0 }, hour, seed).refresh.value / 60)
+  }
+
+  // There are 720 minutes, so each has about 14, and a fair draw almost never puts 36 in one.
+  expect due_by_minute.size >= 720
+  expect due_by_minute.all((_, count) => count < 36)
+}
