@@ -60,3 +60,11 @@ pub fn has_same_jitter(planner: Planner, seed: u64, times: [Serial; 2], ttls: [u
   second = planner.plan(times[1], ttls[1], seed) catch _ { return true }
   times[0].seconds_until(first.expiry) == times[1].seconds_until(second.expiry)
 }
+
+// The opt-out changes no plan that would have been made without it.
+pub fn keeps_safe_plans(planner: Planner, now: Serial, ttl: u32, seed: u64) -> Bool {
+  claim result
+
+  plan = planner.plan(now, ttl, seed) catch _ { return true }
+  planner.plan_despite_ttl(now, ttl, seed) == plan
+}

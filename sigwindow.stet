@@ -82,7 +82,7 @@ TtlTooLong is Shown {
 // Plans a signature for a record set whose time-to-live is `ttl` seconds. Give each record set its
 // own seed, as `record_seed` does.
 pub fn Planner.plan(self, now: Serial, ttl: u32, seed: u64) -> Window fails TtlTooLong {
-  claim fails == (ttl + @policy.skew + @policy.grace + @policy.max_jitter >= @policy.validity)
+  claim succeeds == has_room(@policy, ttl)
   claim if succeeds { follows(result, @policy, now) }
   claim if succeeds {
     result.refresh.seconds_until(result.expiry) is some(left)
@@ -95,6 +95,21 @@ pub fn Planner.plan(self, now: Serial, ttl: u32, seed: u64) -> Window fails TtlT
   @window(now, ttl, seed)
 }
 
+// Plans as `plan` does, but accepts a time-to-live that `plan` refuses, for an operator who wants
+// short signatures while rolling keys. The window then leaves no room for caches, though it's still
+// refreshed in time for the zone's own servers.
+pub restricted fn Planner.plan_despite_ttl(self, now: Serial, ttl: u32, seed: u64) -> Window {
+  weakens "A cached answer may outlive its signature, and resolvers may then reject it."
+
+  claim follows(result, @policy, now)
+  claim result.refresh.seconds_until(result.expiry) is some(left)
+    and left == (if has_room(@policy, ttl) { ttl } else { 0 }) + @policy.skew + @policy.grace
+
+  // Leaving room for part of the time-to-live would only bring the refresh forward to about now,
+  // and the signer would sign over and over.
+  @window(now, if ttl <= @max_ttl() { ttl } else { 0 }, seed)
+}
+
 // Lays out a window that leaves room for answers that are cached for up to `ttl` seconds.
 fn Planner.window(self, now: Serial, ttl: u32, seed: u64) -> Window {
   require ttl <= @max_ttl()
@@ -105,6 +120,10 @@ fn Planner.window(self, now: Serial, ttl: u32, seed: u64) -> Window {
     refresh: expiry.minus(@policy.grace + ttl + @policy.skew),
     expiry,
   }
+}
+
+spec fn has_room(policy: Policy, ttl: u32) -> Bool {
+  ttl + policy.skew + policy.grace + policy.max_jitter < policy.validity
 }
 
 // What holds of every plan, whatever its time-to-live.

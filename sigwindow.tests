@@ -77,3 +77,20 @@ test "ten thousand signatures made at once come due over the whole range of jitt
   expect due_by_minute.size >= 720
   expect due_by_minute.all((_, count) => count < 36)
 }
+
+test "an operator who is rolling keys can allow a window that's refused by default" {
+  planner = Planner.new(Policy { validity: 2 * hour, max_jitter: 0, skew: 300, grace: 600 })
+  now = Serial { value: 1_000_000 }
+  expect planner.plan(now, day, 0) fails TtlTooLong { ttl: day, max_ttl: 6_299 }
+  expect planner.plan_despite_ttl(now, each(6_300, day, 0xffff_ffff), 0) == Window {
+    inception: Serial { value: 999_700 },
+    refresh: Serial { value: 1_006_300 },
+    expiry: Serial { value: 1_007_200 },
+  }
+}
+
+test "the opt-out gives the ordinary plan if the time-to-live fits" (now: Serial, seed: u64) {
+  planner = Planner.new(fortnight)
+  ttl: u32 = each(0, day, planner.max_ttl())
+  expect planner.plan_despite_ttl(now, ttl, seed) == planner.plan(now, ttl, seed)
+}
