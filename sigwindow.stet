@@ -63,7 +63,11 @@ pub fn Planner.new(policy: Policy) -> Planner fails PolicyError {
 
 // Returns the longest time-to-live that the policy has room for. That's what's left when jitter is
 // at its greatest, less the one second that keeps a new signature from being due at once.
-pub fn Planner.max_ttl(self) -> u32 { u32(shortest_room(@policy) - 1) }
+pub fn Planner.max_ttl(self) -> u32 {
+  claim every ttl: u32 { has_room(@policy, ttl) == (ttl <= result) }
+
+  u32(shortest_room(@policy) - 1)
+}
 
 // Returns the seconds that are left to share between the wait for the refresh and the time-to-live.
 fn shortest_room(policy: Policy) -> Int {

@@ -8,6 +8,10 @@ pub data Window { inception: Serial, refresh: Serial, expiry: Serial }
 // Says whether a resolver whose clock reads `time` accepts the signature. It does at both ends of
 // the window (RFC 4035, section 5.3.1).
 pub fn Window.is_valid_at(self, time: Serial) -> Bool {
+  claim if @inception.seconds_until(@expiry) is some(length) {
+    result == ((Int(time.value) - @inception.value).floor_mod(1 << 32) <= length)
+  }
+
   @inception.is_at_or_before(time) and time.is_at_or_before(@expiry)
 }
 
