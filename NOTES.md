@@ -10,3 +10,9 @@
 3. The same seed gives me the same jitter on every run, and never more than the bound that I set.
 4. My signatures don't all come due in the same minute.
 5. Nothing changes when the 32-bit counter wraps: inception, now, refresh and expiry stay in that order under serial comparison.
+
+## Other rules
+- A signature is valid in the very second of its inception and of its expiry.
+- Two times that are exactly 2^31 seconds apart have no order: neither is before the other.
+- A time-to-live with its top bit set counts as that large a number, and not as zero, so `plan` refuses it.
+- `record_seed` hashes a name as it's spelled, so `WWW.example` and `www.example.` get different jitter.
