@@ -146,5 +146,7 @@ spec fn follows(plan: Window, policy: Policy, now: Serial) -> Bool {
 // jitter, so keep one seed for the zone, and call this for each record set. The owner's name can be
 // text or in wire format, and is hashed as it's spelled.
 pub fn record_seed(zone_seed: u64, owner: [u8], record_type: u16) -> u64 {
+  claim result == jitter.seed_for(zone_seed, owner, record_type)
+
   jitter.record_seed(zone_seed, owner, record_type)
 }
