@@ -2,6 +2,7 @@
 
 must be proved
 
+import ./jitter
 import ./sigwindow { Planner, Serial }
 
 // Serial comparison agrees with real time, whichever side of a wrap the two moments fall on.
@@ -59,6 +60,34 @@ pub fn has_same_jitter(planner: Planner, seed: u64, times: [Serial; 2], ttls: [u
   first = planner.plan(times[0], ttls[0], seed) catch _ { return true }
   second = planner.plan(times[1], ttls[1], seed) catch _ { return true }
   times[0].seconds_until(first.expiry) == times[1].seconds_until(second.expiry)
+}
+
+// So does the opt-out, whether or not `plan` would refuse either time-to-live.
+pub fn has_same_jitter_despite_ttl(
+  planner: Planner,
+  seed: u64,
+  times: [Serial; 2],
+  ttls: [u32; 2],
+) -> Bool {
+  claim result
+
+  first = planner.plan_despite_ttl(times[0], ttls[0], seed)
+  second = planner.plan_despite_ttl(times[1], ttls[1], seed)
+  times[0].seconds_until(first.expiry) == times[1].seconds_until(second.expiry)
+}
+
+// Planning loses none of the spread: two signatures that are made together, with one time-to-live,
+// come due exactly as far apart as their seeds' jitter is. By `keeps_safe_plans`, that's true of
+// `plan` too.
+pub fn keeps_the_spread(planner: Planner, now: Serial, ttl: u32, seeds: [u64; 2]) -> Bool {
+  claim result
+
+  first = planner.plan_despite_ttl(now, ttl, seeds[0])
+  second = planner.plan_despite_ttl(now, ttl, seeds[1])
+  first_wait = now.seconds_until(first.refresh) else return false
+  second_wait = now.seconds_until(second.refresh) else return false
+  bound = planner.policy.max_jitter
+  first_wait - second_wait == jitter.draw(seeds[1], bound) - jitter.draw(seeds[0], bound)
 }
 
 // The opt-out changes no plan that would have been made without it.

@@ -88,6 +88,8 @@ TtlTooLong is Shown {
 pub fn Planner.plan(self, now: Serial, ttl: u32, seed: u64) -> Window fails TtlTooLong {
   claim succeeds == has_room(@policy, ttl)
   claim if succeeds { follows(result, @policy, now) }
+  claim if succeeds { has_jitter_of(result, @policy, now, seed) }
+
   claim if succeeds {
     result.refresh.seconds_until(result.expiry) is some(left)
       and left == ttl + @policy.skew + @policy.grace
@@ -106,6 +108,7 @@ pub restricted fn Planner.plan_despite_ttl(self, now: Serial, ttl: u32, seed: u6
   weakens "A cached answer may outlive its signature, and resolvers may then reject it."
 
   claim follows(result, @policy, now)
+  claim has_jitter_of(result, @policy, now, seed)
   claim result.refresh.seconds_until(result.expiry) is some(left)
     and left == (if has_room(@policy, ttl) { ttl } else { 0 }) + @policy.skew + @policy.grace
 
@@ -140,6 +143,13 @@ spec fn follows(plan: Window, policy: Policy, now: Serial) -> Bool {
     and plan.inception.is_before(plan.refresh)
     and plan.refresh.is_at_or_before(plan.expiry)
     and plan.inception.is_before(plan.expiry)
+}
+
+// The jitter that comes off the validity is this seed's own, drawn from the policy's whole bound.
+spec fn has_jitter_of(plan: Window, policy: Policy, now: Serial, seed: u64) -> Bool {
+  Span.of(policy.max_jitter) is some(bound)
+    and now.seconds_until(plan.expiry) is some(lifetime)
+    and lifetime == policy.validity - jitter.jitter_for(seed, bound)
 }
 
 // Returns the seed for one record set's signature. Signatures that share a seed get the same

@@ -94,3 +94,13 @@ test "the opt-out gives the ordinary plan if the time-to-live fits" (now: Serial
   ttl: u32 = each(0, day, planner.max_ttl())
   expect planner.plan_despite_ttl(now, ttl, seed) == planner.plan(now, ttl, seed)
 }
+
+test "the opt-out gives a seed the same jitter at any time, for any time-to-live" (seed: u64) {
+  planner = Planner.new(fortnight)
+  start = Serial { value: 0 }
+  lifetime = start.seconds_until(planner.plan(start, 0, seed).expiry)
+
+  now = Serial { value: each(1, 1_800_000_000, 0x8000_0000, 0xffff_ffff) }
+  ttl: u32 = each(planner.max_ttl() + 1, 30 * day, 0xffff_ffff)
+  expect now.seconds_until(planner.plan_despite_ttl(now, ttl, seed).expiry) == lifetime
+}
