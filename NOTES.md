@@ -14,5 +14,6 @@
 ## Other rules
 - A signature is valid in the very second of its inception and of its expiry.
 - Two times that are exactly 2^31 seconds apart have no order: neither is before the other.
+- A policy that breaks both of `Planner.new`'s rules fails with `window_too_long`.
 - A time-to-live with its top bit set counts as that large a number, and not as zero, so `plan` refuses it.
 - `record_seed` hashes a name as it's spelled, so `WWW.example` and `www.example.` get different jitter.

@@ -51,6 +51,8 @@ spec fn is_too_short(policy: Policy) -> Bool {
 
 pub fn Planner.new(policy: Policy) -> Planner fails PolicyError {
   claim fails == (is_too_long(policy) or is_too_short(policy))
+  claim if is_too_long(policy) { fails :window_too_long }
+  claim if is_too_short(policy) and not is_too_long(policy) { fails :validity_too_short }
   claim if succeeds { result.policy == policy }
 
   // Resolvers would take such a signature's expiry to be before its inception.
@@ -87,6 +89,7 @@ TtlTooLong is Shown {
 // own seed, as `record_seed` does.
 pub fn Planner.plan(self, now: Serial, ttl: u32, seed: u64) -> Window fails TtlTooLong {
   claim succeeds == has_room(@policy, ttl)
+  claim if fails refusal { refusal.ttl == ttl and refusal.max_ttl == @max_ttl() }
   claim if succeeds { follows(result, @policy, now) }
   claim if succeeds { has_jitter_of(result, @policy, now, seed) }
 

@@ -20,6 +20,23 @@ test "a policy's margins have to leave some of its validity" {
   expect Planner.new(Policy { ..tightest, grace: 0xffff_ffff }) fails :validity_too_short
 }
 
+test "a window that's too long is reported as that, even if the margins don't fit either" {
+  skew: u32 = each(hour, 2 * day, 0x7fff_ffff)
+  grace: u32 = each(0, 0xffff_ffff)
+  policy = Policy { validity: 0x8000_0000 - skew, max_jitter: 0, skew, grace }
+  expect Planner.new(policy) fails :window_too_long
+}
+
+test "a policy's error states the rule that it broke" {
+  for error in PolicyError.all {
+    expect "{error}" == match error {
+      :window_too_long =>
+        "validity plus skew must be under 2^31 seconds, or times can't be compared"
+      :validity_too_short => "validity must be more than max_jitter plus skew plus grace"
+    }
+  }
+}
+
 test "a plan backdates inception, and counts its refresh back from a jittered expiry" {
   // Seed 0 draws 27,691 seconds of jitter.
   expect Planner.new(fortnight).plan(Serial { value: 1_800_000_000 }, day, 0) == Window {
@@ -62,6 +79,9 @@ test "the longest window keeps its order" (now: Serial, seed: u64) {
 test "a refusal says what was asked for and what would fit" {
   expect "{TtlTooLong { ttl: 900, max_ttl: 600 }}"
     == "an answer cached for 900s could outlive its signature: the policy has room for 600s"
+  expect "{TtlTooLong { ttl: 0xffff_ffff, max_ttl: 0x7fff_fffe }}"
+    == "an answer cached for 4294967295s could outlive its signature: "
+      + "the policy has room for 2147483646s"
 }
 
 test "ten thousand signatures made at once come due over the whole range of jitter" {
