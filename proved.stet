@@ -52,6 +52,39 @@ pub fn is_due_on_time(
   wait > 0 and plan.is_due(Serial.at(asked)) == (asked.seconds() >= signed.seconds() + wait)
 }
 
+// The opt-out gives up nothing but caches. An answer that's used as soon as it's served is
+// accepted, from the moment that it's signed until the grace period ends.
+pub fn is_accepted_uncached(planner: Planner, ttl: u32, seed: u64, answer: Answer) -> Bool {
+  require answer.signed <= answer.served and answer.served == answer.used
+  require (answer.resolver_clock.seconds() - answer.used.seconds()).abs() <= planner.policy.skew
+
+  claim result
+
+  now = Serial.at(answer.signed)
+  plan = planner.plan_despite_ttl(now, ttl, seed)
+  wait = now.seconds_until(plan.refresh) else return false
+  is_replaced = answer.served.seconds() > answer.signed.seconds() + wait + planner.policy.grace
+  is_replaced or plan.is_valid_at(Serial.at(answer.resolver_clock))
+}
+
+// The opt-out's signatures come due on time too, so a signer neither spins nor lets one lapse.
+pub fn is_due_on_time_despite_ttl(
+  planner: Planner,
+  ttl: u32,
+  seed: u64,
+  signed: Moment,
+  asked: Moment,
+) -> Bool {
+  require 0 <= asked.seconds() - signed.seconds() < (1 << 32) - planner.policy.skew
+
+  claim result
+
+  now = Serial.at(signed)
+  plan = planner.plan_despite_ttl(now, ttl, seed)
+  wait = now.seconds_until(plan.refresh) else return false
+  wait > 0 and plan.is_due(Serial.at(asked)) == (asked.seconds() >= signed.seconds() + wait)
+}
+
 // Under one policy, a seed gives the same lifetime, and so the same jitter, whatever the time and
 // the time-to-live.
 pub fn has_same_jitter(planner: Planner, seed: u64, times: [Serial; 2], ttls: [u32; 2]) -> Bool {

@@ -19,6 +19,11 @@ pub fn Window.is_valid_at(self, time: Serial) -> Bool {
 // set back, since waiting for the refresh time would leave a signature that nobody accepts.
 pub fn Window.is_due(self, now: Serial) -> Bool {
   claim if not @is_valid_at(now) { result }
+  claim if @inception.seconds_until(@refresh) is some(wait)
+      and @inception.seconds_until(@expiry) is some(length)
+      and wait <= length {
+    result == ((Int(now.value) - @inception.value).floor_mod(1 << 32) >= wait)
+  }
 
   not (@is_valid_at(now) and now.is_before(@refresh))
 }

@@ -26,16 +26,18 @@ fn compare_with_search(policy: Policy, ttl: u32, now: Int) {
   }
 
   for seed in 0..8 {
-    if latest_safe_refresh(policy, ttl, now, earliest_expiry) is none {
-      expect planner.plan(counter(now), ttl, u64(seed)) fails TtlTooLong { .. }
-      continue
-    }
-
-    plan = planner.plan(counter(now), ttl, u64(seed))
+    plan = planner.plan_despite_ttl(counter(now), ttl, u64(seed))
     expiry = now + (Int(plan.expiry.value) - now).floor_mod(wrap)
     expect earliest_expiry <= expiry <= now + policy.validity
     expect plan.inception == counter(now - policy.skew)
-    expect latest_safe_refresh(policy, ttl, now, expiry).map(counter) == plan.refresh
+
+    if latest_safe_refresh(policy, ttl, now, earliest_expiry) is none {
+      expect planner.plan(counter(now), ttl, u64(seed)) fails TtlTooLong { .. }
+      expect latest_safe_refresh(policy, 0, now, expiry).map(counter) == plan.refresh
+    } else {
+      expect planner.plan(counter(now), ttl, u64(seed)) == plan
+      expect latest_safe_refresh(policy, ttl, now, expiry).map(counter) == plan.refresh
+    }
   }
 }
 
