@@ -50,14 +50,38 @@ All lengths of time are in seconds.
       nobody may use dns/sigwindow.Planner.plan_despite_ttl
 
 ## What's proved
-For every policy, time, time-to-live and seed, on either side of a wrap:
-- Inception is exactly now minus the skew margin. Inception, now, refresh and expiry are in that order, and a new signature isn't due at once.
-- Jitter stays within its bound. Under one policy, a seed gives the same jitter whatever the time and the time-to-live.
-- `plan` leaves exactly the time-to-live, plus skew, plus grace, between refresh and expiry. It refuses only a time-to-live that's over `max_ttl()`, which is the longest that fits.
-- A cached answer from a window of `plan`'s is valid for all of its time-to-live, if it's served by the end of the grace period and the resolver's clock is within the skew margin.
-- For a window of `plan`'s, `is_due` turns true exactly at the refresh time. For any window, it's true whenever the signature isn't valid.
-- `plan_despite_ttl` keeps the first rule and the bound on jitter, and changes no plan that `plan` would make.
-- Times compare as RFC 1982 defines, which agrees with real time for moments that are less than 2^31 seconds (68 years) apart.
-- Nothing in the package panics or runs forever. The argument of `plus` or `minus` has to be from 0 to 2^31 - 1, which is checked in your code.
+For every policy, time, time-to-live and seed, on either side of a wrap.
 
-Only tested: that jitter spreads 10,000 signatures evenly, that seeds keep giving the numbers that they give today, that `record_seed` tells records apart, and that a ban stops a build.
+Of both `plan` and `plan_despite_ttl`:
+- Inception is exactly now minus the skew margin. Inception, now, refresh and expiry are in that order, and a new signature isn't due at once.
+- Jitter is the seed's SipHash-1-3, modulo `max_jitter + 1`. So it stays within its bound, and a seed gives the same jitter on every run, whatever the time and the time-to-live.
+- Two signatures that are planned together, with one policy and one time-to-live, come due exactly as far apart as their jitter is.
+- A resolver whose clock is within the skew margin accepts an answer as it's served, from the moment of signing to the end of the grace period.
+- `is_due` turns true exactly at the refresh time, and stays true until the counter comes round to inception again.
+
+Of `plan`:
+- It leaves exactly the time-to-live, plus skew, plus grace, between refresh and expiry.
+- It refuses exactly a time-to-live that's over `max_ttl()`, which is the longest that fits. The refusal holds both numbers.
+- A cached answer is valid for all of its time-to-live, if it's served by the end of the grace period and the resolver's clock is within the skew margin.
+
+Of the rest:
+- `plan_despite_ttl` changes no plan that `plan` would make. Otherwise it leaves exactly skew plus grace between refresh and expiry.
+- `Planner.new` refuses exactly the policies that break its two rules, with an error for a rule that was broken, and keeps any other unchanged.
+- `record_seed` is the SipHash-1-3 of the type and every byte of the name, with the zone's seed as its key.
+- For any window, `is_due` is true whenever the signature isn't valid.
+- Times compare as RFC 1982 defines, which agrees with real time for moments that are less than 2^31 seconds (68 years) apart.
+- Nothing in the package panics or runs forever.
+
+### Where the proofs stop
+- They end at the `Window` that's returned. It's up to you to pass the right time and the time-to-live that you really serve, to put the times in the signature unchanged, and to replace it within the grace period.
+- They take std's own claims as given, including that its SipHash follows the definition.
+- They don't say that a hash spreads its inputs. Signatures also come due together if you give them one seed, or set `max_jitter` to almost nothing.
+
+### Checked at run time
+The argument of `plus` or `minus` has to be from 0 to 2^31 - 1. Where the compiler can't prove that of your call, it's checked there, and your code panics if it's out of range.
+
+### Only tested
+- That jitter spreads thousands of signatures evenly: by `plan` with row numbers, short names and long ones as seeds, and by the opt-out with row numbers, for bounds from ten minutes to 63 years.
+- That `record_seed` tells records apart, and that it and jitter give the numbers that another SipHash does.
+- The wording of the errors.
+- That a ban stops a build, that a `uses` list has to name the opt-out, and that your code can't compare times with `<` or make a planner without `Planner.new`.
