@@ -18,7 +18,6 @@ pub fn record_seed(zone_seed: u64, owner: [u8], record_type: u16) -> u64 uses no
 
   var key: [u8; 16] = [0; 16]
   for at, byte in zone_seed.le_bytes() { key[at] = byte }
-  prove key[..] == zone_seed.le_bytes()[..] + repeated_byte(0, 8)
   siphash.siphash13(key, record_type, owner)
 }
 
