@@ -44,10 +44,12 @@ All lengths of time are in seconds.
 | `Serial.at(moment)`, `Serial { value }` | Makes a 32-bit time. It has no `<`, so compare by `is_before`, `is_at_or_before` or `seconds_until`, and move it by `plus` or `minus`. |
 
 ## Rolling keys
-`planner.plan_despite_ttl(now, ttl, seed)` returns the same plan as `plan` if there is one. Where `plan` would refuse, it leaves the time-to-live out of the refresh time, so **a cached answer may outlive its signature**. To ban it, add the `nobody` line to the `limits` block in your package.stet. A program that calls it then won't build.
+`planner.plan_despite_ttl(now, ttl, seed)` returns the same plan as `plan` if there is one. Where `plan` would refuse, it leaves the time-to-live out of the refresh time, so **a cached answer may outlive its signature**. To ban it, add this block to your package.stet. No program in the project that calls it will then build.
 
-    limits src/main.stet
+    limits
       nobody may use dns/sigwindow.Planner.plan_despite_ttl
+
+If you already have `limits` blocks, add the `nobody` line to each of them instead, since a program can have only one. A block with a path, such as `limits src/main.stet`, **bans nothing for your other programs**, so see that every program has a block.
 
 ## What's proved
 For every policy, time, time-to-live and seed, on either side of a wrap.
@@ -84,4 +86,5 @@ The argument of `plus` or `minus` has to be from 0 to 2^31 - 1. Where the compil
 - That jitter spreads thousands of signatures evenly: by `plan` with row numbers, short names and long ones as seeds, and by the opt-out with row numbers, for bounds from ten minutes to 63 years.
 - That `record_seed` tells records apart, and that it and jitter give the numbers that another SipHash does.
 - The wording of the errors.
-- That a ban stops a build, that a `uses` list has to name the opt-out, and that your code can't compare times with `<` or make a planner without `Planner.new`.
+- That the example above runs, and that the ban above stops the build of any command or C library in the project.
+- That a `uses` list has to name the opt-out, and that your code can't compare times with `<` or make a planner without `Planner.new`.
