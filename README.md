@@ -70,7 +70,7 @@ Of the rest:
 - `plan_despite_ttl` changes no plan that `plan` would make. Otherwise it leaves exactly skew plus grace between refresh and expiry.
 - `Planner.new` refuses exactly the policies that break its two rules, with an error for a rule that was broken, and keeps any other unchanged.
 - `record_seed` is the SipHash-1-3 of the type and every byte of the name, with the zone's seed as its key.
-- For any window, `is_due` is true whenever the signature isn't valid.
+- For any window, even one that you build yourself, `is_valid_at` is false before inception and after expiry. `is_due` is true whenever the signature isn't valid, or its refresh time has come.
 - Times compare as RFC 1982 defines, which agrees with real time for moments that are less than 2^31 seconds (68 years) apart.
 - Nothing in the package panics or runs forever.
 

@@ -8,6 +8,7 @@ pub data Window { inception: Serial, refresh: Serial, expiry: Serial }
 // Says whether a resolver whose clock reads `time` accepts the signature. It does at both ends of
 // the window (RFC 4035, section 5.3.1).
 pub fn Window.is_valid_at(self, time: Serial) -> Bool {
+  claim if time.is_before(@inception) or @expiry.is_before(time) { not result }
   claim if @inception.seconds_until(@expiry) is some(length) {
     result == ((Int(time.value) - @inception.value).floor_mod(1 << 32) <= length)
   }
@@ -19,6 +20,7 @@ pub fn Window.is_valid_at(self, time: Serial) -> Bool {
 // set back, since waiting for the refresh time would leave a signature that nobody accepts.
 pub fn Window.is_due(self, now: Serial) -> Bool {
   claim if not @is_valid_at(now) { result }
+  claim if @refresh.is_at_or_before(now) { result }
   claim if @inception.seconds_until(@refresh) is some(wait)
       and @inception.seconds_until(@expiry) is some(length)
       and wait <= length {
