@@ -37,7 +37,7 @@ All lengths of time are in seconds.
 |-|-|
 | `Planner.new(policy)` | Checks a policy. It fails with a `PolicyError` unless `validity + skew` is under 2^31 and `validity` is more than `max_jitter + skew + grace`. |
 | `planner.plan(now, ttl, seed)` | Returns a `Window` with the three times. It fails with `TtlTooLong` if, at the greatest jitter, the refresh time wouldn't be after now. |
-| `planner.max_ttl()` | Returns the longest time-to-live that `plan` accepts. Stay well under it, since a record at the limit can be due again after one second. |
+| `planner.max_ttl()` | Returns the longest time-to-live that `plan` accepts. Stay well under it, since a record at the limit can be due again one second after every signing. |
 | `record_seed(zone_seed, owner, record_type)` | Returns a record set's own seed. A row number works as a seed too. |
 | `plan.is_due(now)` | Says whether to sign again. |
 | `plan.is_valid_at(time)` | Says whether a resolver accepts the signature at that time. |
@@ -76,6 +76,7 @@ Of the rest:
 
 ### Where the proofs stop
 - They end at the `Window` that's returned. It's up to you to pass the right time and the time-to-live that you really serve, to put the times in the signature unchanged, and to replace it within the grace period.
+- A window doesn't know what has changed since it was planned. If you raise `skew` or `grace`, or set the signer's clock back, sign again without waiting for `is_due`.
 - They take std's own claims as given, including that its SipHash follows the definition.
 - They don't say that a hash spreads its inputs. Signatures also come due together if you give them one seed, or set `max_jitter` to almost nothing.
 

@@ -67,7 +67,7 @@ pub fn is_accepted_uncached(planner: Planner, ttl: u32, seed: u64, answer: Answe
   is_replaced or plan.is_valid_at(Serial.at(answer.resolver_clock))
 }
 
-// The opt-out's signatures come due on time too, so a signer neither spins nor lets one lapse.
+// The opt-out's signatures come due on time too, and never in the second that they're made.
 pub fn is_due_on_time_despite_ttl(
   planner: Planner,
   ttl: u32,
