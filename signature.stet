@@ -1,0 +1,14 @@
+// A signature that's already in the zone. Its refresh time isn't stored with it, so a signer that
+// has restarted has to work that out again.
+
+import ./serial_time { Serial, Span }
+
+pub data Signature { inception: Serial, expiry: Serial }
+
+// Returns the seconds until expiry, or none if the signature isn't usable. It's usable if it's
+// valid now, and a resolver whose clock is slow by `skew` has reached its inception too.
+pub fn Signature.usable_for(self, now: Serial, skew: u32) -> Span? {
+  age = try @inception.seconds_until(now)
+  if age < skew { return none }
+  now.seconds_until(@expiry)
+}
