@@ -1,16 +1,21 @@
-// Plans the inception, refresh and expiry times of zone signatures.
+// Plans the inception, refresh and expiry times of zone signatures, and schedules a zone's signing.
 
 pub module
+
+part schedule
 
 must be proved
 must not panic
 must terminate
 
 import ./jitter
+import ./pacing { Deadline, Job, Limit }
 import ./serial_time { max_span }
+import ./signature
 import ./window
 
 pub type Serial = serial_time.Serial
+pub type Signature = signature.Signature
 pub type Span = serial_time.Span
 pub type Window = window.Window
 
@@ -98,10 +103,14 @@ pub fn Planner.plan(self, now: Serial, ttl: u32, seed: u64) -> Window fails TtlT
       and left == ttl + @policy.skew + @policy.grace
   }
 
-  // This goes by the greatest jitter and not by the seed's. Otherwise a policy could pass a trial,
-  // and then be refused for a few unlucky records.
-  if ttl > @max_ttl() { fail TtlTooLong { ttl, max_ttl: @max_ttl() } }
+  if @refusal(ttl) is some(reason) { fail reason }
   @window(now, ttl, seed)
+}
+
+// This goes by the greatest jitter and not by a seed's. Otherwise a policy could pass a trial, and
+// then be refused for a few unlucky records.
+fn Planner.refusal(self, ttl: u32) -> TtlTooLong? {
+  if ttl > @max_ttl() { TtlTooLong { ttl, max_ttl: @max_ttl() } } else { none }
 }
 
 // Plans as `plan` does, but accepts a time-to-live that `plan` refuses, for an operator who wants

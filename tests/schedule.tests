@@ -1,0 +1,183 @@
+// Worked examples of schedules. The first seven are the owner's.
+
+import sigwindow {
+  Mark, Planner, Policy, RecordSet, Refusal, Schedule, ScheduleError, Serial, Signature, Signing,
+  TtlTooLong, Window, record_seed,
+}
+
+const hour = 3_600
+const day = 24 * hour
+const policy = Policy { validity: 10_000, max_jitter: 0, skew: 100, grace: 200 }
+
+fn at(value: u32) -> Serial { Serial { value } }
+
+fn window(inception: u32, refresh: u32, expiry: u32) -> Window {
+  Window { inception: at(inception), refresh: at(refresh), expiry: at(expiry) }
+}
+
+fn unsigned(ttl: u32 = 300) -> RecordSet {
+  RecordSet { owner: "example.".bytes, record_type: 1, ttl }
+}
+
+fn expiring(expiry: u32, ttl: u32 = 300, inception: u32 = 990_000) -> RecordSet {
+  RecordSet {
+    ..unsigned(ttl),
+    signature: Signature { inception: at(inception), expiry: at(expiry) },
+  }
+}
+
+fn schedule(limit: u32, zone: [RecordSet], now: u32 = 1_000_000) -> Schedule {
+  Planner.new(policy).schedule(at(now), 0, limit, zone)
+}
+
+// Returns each signing's position, time and mark.
+fn outline(limit: u32, zone: [RecordSet]) -> List<(Int, u32, Mark)> {
+  schedule(limit, zone).signings
+    .map(signing => (Int(signing.position), signing.time.value, signing.mark))
+}
+
+test "a restart, and a raised time-to-live" {
+  expect schedule(10, [expiring(1_001_000)]) == Schedule {
+    signings: [
+      Signing {
+        position: 0,
+        time: at(1_000_360),
+        window: window(1_000_260, 1_009_760, 1_010_360),
+        mark: :on_time,
+      },
+    ],
+    refusals: [],
+  }
+
+  expect outline(10, [expiring(1_001_000, ttl: 900)]) == [(0, 1_000_000, :late)]
+  expect outline(10, [expiring(1_001_000, ttl: 901)]) == [(0, 1_000_000, :at_risk)]
+}
+
+test "a crowded minute" {
+  expect outline(2, List.filled(5, expiring(1_001_200))) == [
+    (0, 1_000_480, :on_time),
+    (1, 1_000_540, :on_time),
+    (2, 1_000_540, :on_time),
+    (3, 1_000_600, :on_time),
+    (4, 1_000_600, :on_time),
+  ]
+}
+
+test "a backlog" {
+  zone = [
+    expiring(1_000_660),
+    unsigned(),
+    expiring(999_999),
+    expiring(1_009_000, inception: 999_901),
+    expiring(1_000_500),
+    expiring(1_005_000, inception: 999_900),
+  ]
+
+  expect outline(1, zone) == [
+    (1, 1_000_000, :unsigned),
+    (2, 1_000_060, :unsigned),
+    (3, 1_000_120, :unsigned),
+    (4, 1_000_180, :at_risk),
+    (0, 1_000_240, :late),
+    (5, 1_004_380, :on_time),
+  ]
+}
+
+test "a refusal" {
+  expect schedule(1, [unsigned(9_700), unsigned(9_699)]) == Schedule {
+    signings: [
+      Signing {
+        position: 1,
+        time: at(1_000_000),
+        window: window(999_900, 1_000_001, 1_010_000),
+        mark: :unsigned,
+      },
+    ],
+    refusals: [Refusal { position: 0, reason: TtlTooLong { ttl: 9_700, max_ttl: 9_699 } }],
+  }
+}
+
+test "the wrap" {
+  zone = [expiring(660, inception: 4_294_960_000), expiring(570, inception: 4_294_960_000)]
+  expect schedule(1, zone, now: 4_294_967_236).signings == [
+    Signing {
+      position: 1,
+      time: at(4_294_967_236),
+      window: window(4_294_967_136, 9_340, 9_940),
+      mark: :on_time,
+    },
+    Signing {
+      position: 0,
+      time: at(60),
+      window: window(4_294_967_256, 9_460, 10_060),
+      mark: :on_time,
+    },
+  ]
+}
+
+fn busiest_minute(signings: [Signing]) -> Int? {
+  var by_minute = Map<u32, Int>()
+  for signing in signings { by_minute.increment(signing.time.value) }
+  by_minute.values().max()
+}
+
+test "a real zone" {
+  planner =
+    Planner.new(Policy { validity: 14 * day, max_jitter: 12 * hour, skew: hour, grace: 3 * day })
+  now = at(1_800_000_000)
+  var zone = List<RecordSet>(), refresh_times = List<Serial>()
+  for row in 0..20_000 {
+    owner = "h{row}.example."
+    plan = planner.plan(now, 300, record_seed(2027, owner, 1))
+    signature = Signature { inception: plan.inception, expiry: plan.expiry }
+    zone.push(RecordSet { owner: owner.bytes, record_type: 1, ttl: 300, signature })
+    refresh_times.push(plan.refresh)
+  }
+
+  expect busiest_minute(planner.schedule(now, 2027, 1_000, zone).signings) == 45
+
+  signings = planner.schedule(now, 2027, 30, zone).signings
+  expect busiest_minute(signings) == 30
+  expect signings.count(signing => signing.mark == :on_time) == 20_000
+  for signing in signings {
+    expect signing.time.seconds_until(refresh_times[signing.position]) is some(early)
+      and early <= 127
+  }
+
+  expect signings[0] == Signing {
+    position: 16_111,
+    time: at(1_800_903_240),
+    window: window(1_800_899_640, 1_801_806_544, 1_802_069_644),
+    mark: :on_time,
+  }
+}
+
+test "nothing to do" {
+  expect schedule(1, []) == Schedule { signings: [], refusals: [] }
+  expect schedule(0, []) fails :limit_is_zero
+  expect schedule(0, [unsigned(each(300, 9_700))]) fails :limit_is_zero
+}
+
+test "a mark changes one second after the refresh time, and one after the grace period" {
+  expect outline(1, [expiring(1_000_600)]) == [(0, 1_000_000, :on_time)]
+  expect outline(1, [expiring(each(1_000_599, 1_000_400))]) == [(0, 1_000_000, :late)]
+  expect outline(1, [expiring(each(1_000_399, 1_000_000))]) == [(0, 1_000_000, :at_risk)]
+}
+
+test "refusals come back in order of position, whatever their signatures" {
+  zone = [expiring(1_020_000, ttl: 0xffff_ffff), expiring(1_000_600), unsigned(9_700)]
+  expect outline(1, zone) == [(1, 1_000_000, :on_time)]
+  expect schedule(1, zone).refusals == [
+    Refusal { position: 0, reason: TtlTooLong { ttl: 0xffff_ffff, max_ttl: 9_699 } },
+    Refusal { position: 2, reason: TtlTooLong { ttl: 9_700, max_ttl: 9_699 } },
+  ]
+}
+
+test "a schedule's error says why it failed" {
+  for error in ScheduleError.all {
+    expect "{error}" == match error {
+      :limit_is_zero => "the limit must be at least one signing a minute"
+      :backlog_too_long => "at this limit, the last signing would be 2^31 seconds or more from now"
+    }
+  }
+}
