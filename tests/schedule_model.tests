@@ -1,0 +1,181 @@
+// Checks schedules against a slow version that follows the rules word for word, on time that
+// doesn't wrap, and runs a signer that keeps asking.
+
+import random
+import sigwindow {
+  Mark, Planner, Policy, RecordSet, Refusal, Schedule, Serial, Signature, Signing, TtlTooLong,
+  Window, record_seed,
+}
+
+const wrap = 1 << 32
+const zone_seed = 2027
+const policy = Policy { validity: 900, max_jitter: 90, skew: 20, grace: 70 }
+
+fn counter(time: Int) -> Serial { Serial { value: u32(time.floor_mod(wrap)) } }
+
+// A record set whose signature began `age` seconds ago, and expires in `left`.
+data Sample { name: u8, ttl: u32, is_signed: Bool, age: Int, left: Int }
+
+fn Sample.record_set(self, now: Int) -> RecordSet {
+  signature = Signature { inception: counter(now - @age), expiry: counter(now + @left) }
+  RecordSet {
+    owner: [@name],
+    record_type: u16(@name % 3),
+    ttl: @ttl,
+    signature: if @is_signed { signature } else { none },
+  }
+}
+
+fn Sample.refresh(self, now: Int) -> Int? {
+  is_usable = @is_signed and @age >= policy.skew and @left >= 0
+  if is_usable { now + @left - policy.skew - @ttl - policy.grace } else { none }
+}
+
+// Signs in order from `start`, without a pause, and returns the times.
+fn without_pause(start: Int, limit: u32, count: Int) -> List<Int> {
+  var times = List<Int>(), time = start
+  while times.size < count {
+    if times.count(other => other == time) == limit { time += 60 }
+    times.push(time)
+  }
+
+  times
+}
+
+// Takes the refresh times in order of signing, and tries every minute for each.
+fn model_times(now: Int, limit: u32, refresh_times: [Int?]) -> List<Int> {
+  var times = without_pause(now, limit, refresh_times.size)
+  for rank in reverse 0..times.size {
+    refresh = refresh_times[rank] else continue
+    later = copy times[rank + 1..]
+    for start in times[rank]..=refresh by 60 {
+      has_room = later.count(time => time == start) < limit
+      if has_room and later.all(time => start <= time) { times[rank] = start }
+    }
+  }
+
+  times
+}
+
+fn model_mark(time: Int, refresh_time: Int?) -> Mark {
+  refresh = refresh_time else return :unsigned
+  if time > refresh + policy.grace { :at_risk } else if time > refresh { :late } else { :on_time }
+}
+
+fn model_plan(records: RecordSet, time: Int) -> Window {
+  seed = record_seed(zone_seed, records.owner, records.record_type)
+  Planner.new(policy).plan(counter(time), records.ttl, seed)
+}
+
+fn model(now: Int, limit: u32, samples: [Sample]) -> Schedule {
+  var unsigned = List<Size>(), signed = List<Size>(), refusals = List<Refusal>()
+  for position, sample in samples {
+    _ = Planner.new(policy).plan(counter(now), sample.ttl, 0) catch TtlTooLong(reason) {
+      refusals.push(Refusal { position, reason })
+      continue
+    }
+
+    if sample.refresh(now) is none { unsigned.push(position) } else { signed.push(position) }
+  }
+
+  var order = unsigned
+  while signed.find_min_by(position => samples[position].refresh(now) else 0) is some(first) {
+    order.push(signed.remove(first))
+  }
+
+  refresh_times = order.map(position => samples[position].refresh(now))
+  var signings = List<Signing>()
+  for rank, time in model_times(now, limit, refresh_times) {
+    signings.push(Signing {
+      position: order[rank],
+      time: counter(time),
+      window: model_plan(samples[order[rank]].record_set(now), time),
+      mark: model_mark(time, refresh_times[rank]),
+    })
+  }
+
+  Schedule { signings, refusals }
+}
+
+fn compare_with_model(now: Int, limit: u32, samples: [Sample]) {
+  zone = samples.map(sample => sample.record_set(now))
+  expect Planner.new(policy).schedule(counter(now), zone_seed, limit, zone)
+    == model(now, limit, samples)
+}
+
+test "every zone of four record sets with close refresh times agrees with the model" {
+  // With no time-to-live, these are unsigned, or have their refresh time this long after now.
+  kinds = [-91, -71, -1, 0, 59, 60, 125, 180].map(refresh => Sample {
+    name: 0,
+    ttl: 0,
+    is_signed: true,
+    age: 20,
+    left: refresh + 90,
+  })
+
+  limit: u32 = each(1, 2, 3)
+  for choice in 0..8.pow(4) {
+    compare_with_model(wrap - 61, limit, List.filled_by(4, at => kinds[choice / 8.pow(at) % 8]))
+  }
+}
+
+// The longest time-to-live that the policy accepts is 719.
+fn random_sample(edit rng: random.Rng, longest_left: Int) -> Sample {
+  Sample {
+    name: u8(rng.below(20)),
+    ttl: u32(if rng.below(10) == 0 { 718 + rng.below(4) } else { rng.below(3) * 30 }),
+    is_signed: rng.below(10) > 0,
+    age: rng.below(300) - 5,
+    left: rng.below(longest_left) - 5,
+  }
+}
+
+test "random zones agree with the model, wherever the wrap falls" (seed: u64, anywhere: u32) {
+  var rng = random.new(seed)
+  for _ in 0..10 {
+    longest_left = 100 + rng.below(2_000)
+    var samples = List<Sample>()
+    for _ in 0..rng.below(50) { samples.push(random_sample(edit rng, longest_left)) }
+
+    limit = u32(1 + rng.below(5))
+    for now in [
+      Int(anywhere),
+      wrap - rng.below(2_000),
+      rng.below(300),
+      wrap / 2 - rng.below(2_000),
+    ] {
+      compare_with_model(now, limit, samples)
+    }
+  }
+}
+
+test "a signer that asks every minute is never late, even with no jitter" {
+  planner = Planner.new(Policy { ..policy, max_jitter: each(0, 90) })
+  start = wrap - 2_000
+  var zone = List.filled_by(30, name => RecordSet { owner: [u8(name)], record_type: 1, ttl: 60 })
+  var signed = 0
+  for now in start..start + 6_000 by 60 {
+    schedule = planner.schedule(counter(now), zone_seed, 3, zone)
+    due = schedule.signings.filter(signing => signing.time == counter(now))
+    expect due.size <= 3
+    for signing in due {
+      edit records = zone[signing.position]
+      if records.signature is some(replaced) {
+        expect signing.mark == :on_time
+
+        // A fast resolver may hold an answer that's served at the end of the grace period.
+        expect counter(now + policy.grace + 60 + policy.skew).is_at_or_before(replaced.expiry)
+      }
+
+      records.signature = Signature {
+        inception: signing.window.inception,
+        expiry: signing.window.expiry,
+      }
+
+      signed += 1
+    }
+  }
+
+  // Each signature is kept for 10 to 12 of the 100 minutes.
+  expect 8 * 30 <= signed <= 10 * 30
+}
