@@ -15,21 +15,44 @@ pub type Deadline = Int where -max_span <= it <= max_span
 pub data Job { position: Size, deadline: Deadline? }
 
 // Puts the unsigned first, and then the rest by deadline. Ties go by position.
-pub fn put_in_order(edit jobs: List<Job>) { jobs.sort_by(job => (job.urgency(), job.position)) }
+pub fn put_in_order(edit jobs: List<Job>) {
+  claim is_permutation(jobs, old jobs)
+  claim jobs.sorted(goes_before)
+
+  jobs.sort_by(job => (job.urgency(), job.position))
+}
 
 fn Job.urgency(self) -> Int { @deadline else Int.min_value() }
 
 // Says whether a signer that never paused would start the last of `count` jobs at a time that can
 // still be compared with now.
-pub fn can_fit(count: Size, limit: Limit) -> Bool { (count - 1) / limit <= max_span / minute }
+pub fn can_fit(count: Size, limit: Limit) -> Bool {
+  claim result == (count == 0 or turn(count - 1, limit) < 1 << 31)
+
+  (count - 1) / limit <= max_span / minute
+}
 
 // Returns the seconds until each job is signed. The jobs are signed in the order that's given.
 pub fn waits(jobs: [Job], limit: Limit) -> List<Span> {
   require can_fit(jobs.size, limit)
 
+  claim result.size == jobs.size
+  claim every rank, job in jobs { has_its_time(result, rank, job.deadline, limit) }
+  claim every rank in 0..jobs.size { leaves_room(result, rank, limit) }
+
   // A job has to leave room for those after it, so they're placed first.
   var waits = List<Span>.filled(jobs.size, 0)
   for rank, job in reverse jobs {
+    invariant waits.size == jobs.size
+    invariant every done in rank..jobs.size {
+      has_its_time(waits, done, jobs[done].deadline, limit)
+    }
+
+    invariant every done in rank..jobs.size { leaves_room(waits, done, limit) }
+
+    prove turn(rank + 1, limit) >= turn(rank, limit)
+    prove turn(rank + limit, limit) == turn(rank, limit) + 60
+
     var wait = rank / limit * minute  // This is its turn if the signer never pauses.
     if job.deadline is some(deadline) and wait <= deadline {
       wait = deadline / minute * minute
@@ -43,4 +66,39 @@ pub fn waits(jobs: [Job], limit: Limit) -> List<Span> {
   }
 
   waits
+}
+
+// The wait that a job would have if the signer worked from now, at the limit, without a pause.
+pub spec fn turn(rank: Int, limit: Limit) -> Int { rank / limit * 60 }
+
+// The job is signed at a minute's start, in order, and not in a minute that's full without it.
+pub spec fn leaves_room(waits: [Span], rank: Int, limit: Limit) -> Bool {
+  require 0 <= rank < waits.size
+
+  waits[rank] % 60 == 0
+    and waits[rank] >= turn(rank, limit)
+    and (rank + 1 >= waits.size or waits[rank] <= waits[rank + 1])
+    and (rank + limit >= waits.size or waits[rank] < waits[rank + limit])
+}
+
+// A job that's unsigned, or whose turn is too late, is signed in its turn. Any other is on time,
+// and a minute later it would be late, out of order or over the limit.
+pub spec fn has_its_time(waits: [Span], rank: Int, deadline: Deadline?, limit: Limit) -> Bool {
+  require 0 <= rank < waits.size
+
+  if deadline is some(due) and turn(rank, limit) <= due {
+    later = waits[rank] + 60
+    waits[rank] <= due
+      and (later > due
+        or (rank + 1 < waits.size and later > waits[rank + 1])
+        or (rank + limit < waits.size and later == waits[rank + limit]))
+  } else {
+    waits[rank] == turn(rank, limit)
+  }
+}
+
+pub spec fn goes_before(a: Job, b: Job) -> Bool {
+  if a.deadline == b.deadline { return a.position < b.position }
+  first = a.deadline else return true
+  b.deadline is some(second) and first < second
 }
