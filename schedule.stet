@@ -43,10 +43,38 @@ pub fn Planner.schedule(
   limit: u32,
   record_sets: [RecordSet],
 ) -> Schedule fails ScheduleError {
+  spec accepted = record_sets.count(records => has_room(@policy, records.ttl))
+
+  claim if limit == 0 {
+    fails :limit_is_zero
+  } else if (accepted - 1) / limit * 60 >= 1 << 31 {
+    fails :backlog_too_long
+  } else {
+    succeeds
+  }
+
+  claim if succeeds { has_each_once(result, record_sets.size) }
+  claim if succeeds { are_refused(result.refusals, self, record_sets) }
+  claim if succeeds {
+    every signing in result.signings { is_planned(signing, @policy, zone_seed, record_sets) }
+  }
+
   if limit == 0 { fail :limit_is_zero }
 
   var jobs = List<Job>(), refusals = List<Refusal>()
   for position, records in record_sets {
+    invariant jobs.size == record_sets[..position].count(each => has_room(@policy, each.ttl))
+    invariant every job in jobs {
+      job.position < position and is_job_for(job, @policy, now, record_sets)
+    }
+
+    invariant every refusal in refusals { refusal.position < position }
+    invariant are_refused(refusals, self, record_sets)
+    invariant every at in 0..record_sets.size {
+      jobs.count(job => job.position == at) + refusals.count(refusal => refusal.position == at)
+        == Int(at < position)
+    }
+
     if @refusal(records.ttl) is some(reason) {
       refusals.push(Refusal { position, reason })
     } else {
@@ -60,6 +88,14 @@ pub fn Planner.schedule(
 
   var signings = List<Signing>()
   for rank, job in jobs {
+    invariant signings.size == rank
+    invariant every done, signing in signings { signing.position == jobs[done].position }
+    invariant every signing in signings { is_planned(signing, @policy, zone_seed, record_sets) }
+    invariant every at in 0..record_sets.size {
+      signings.count(signing => signing.position == at)
+        == jobs[..rank].count(each => each.position == at)
+    }
+
     records = record_sets[job.position]
     time = now.plus(waits[rank])
     seed = record_seed(zone_seed, records.owner, records.record_type)
@@ -79,6 +115,8 @@ pub fn Planner.schedule(
 fn Planner.deadline(self, now: Serial, records: RecordSet) -> Deadline? {
   require records.ttl <= @max_ttl()
 
+  claim result == refresh_in(records, @policy, now)
+
   present = try records.signature
   left = try present.usable_for(now, @policy.skew)
   left - @policy.skew - records.ttl - @policy.grace
@@ -87,4 +125,49 @@ fn Planner.deadline(self, now: Serial, records: RecordSet) -> Deadline? {
 fn mark_for(deadline: Deadline?, wait: Span, grace: u32) -> Mark {
   overdue = wait - (deadline else return :unsigned)
   if overdue <= 0 { :on_time } else if overdue <= grace { :late } else { :at_risk }
+}
+
+// The seconds from `from` forward to `to`, around the wrap if need be.
+spec fn elapsed(from: Serial, to: Serial) -> Int { (Int(to.value) - from.value).floor_mod(1 << 32) }
+
+// The seconds until a usable signature's refresh time, or none if the record set is unsigned.
+spec fn refresh_in(records: RecordSet, policy: Policy, now: Serial) -> Int? {
+  present = try records.signature
+  left = elapsed(now, present.expiry)
+  is_usable = policy.skew <= elapsed(present.inception, now) < 1 << 31 and left < 1 << 31
+  if is_usable { left - policy.skew - records.ttl - policy.grace } else { none }
+}
+
+spec fn is_job_for(job: Job, policy: Policy, now: Serial, zone: [RecordSet]) -> Bool {
+  job.position < zone.size
+    and has_room(policy, zone[job.position].ttl)
+    and job.deadline == refresh_in(zone[job.position], policy, now)
+}
+
+spec fn has_each_once(schedule: Schedule, size: Int) -> Bool {
+  every position in 0..size {
+    schedule.signings.count(signing => signing.position == position)
+        + schedule.refusals.count(refusal => refusal.position == position)
+      == 1
+  }
+}
+
+spec fn are_refused(refusals: [Refusal], planner: Planner, zone: [RecordSet]) -> Bool {
+  every at, refusal in refusals {
+    refusal.position < zone.size
+      and (at == 0 or refusals[at - 1].position < refusal.position)
+      and not has_room(planner.policy, zone[refusal.position].ttl)
+      and refusal.reason.ttl == zone[refusal.position].ttl
+      and refusal.reason.max_ttl == planner.max_ttl()
+  }
+}
+
+spec fn is_planned(signing: Signing, policy: Policy, zone_seed: u64, zone: [RecordSet]) -> Bool {
+  records = zone.get(signing.position) else return false
+  seed = jitter.seed_for(zone_seed, records.owner, records.record_type)
+  has_room(policy, records.ttl)
+    and follows(signing.window, policy, signing.time)
+    and has_jitter_of(signing.window, policy, signing.time, seed)
+    and elapsed(signing.window.refresh, signing.window.expiry)
+      == records.ttl + policy.skew + policy.grace
 }
