@@ -72,7 +72,7 @@ pub fn waits(jobs: [Job], limit: Limit) -> List<Span> {
 pub spec fn turn(rank: Int, limit: Limit) -> Int { rank / limit * 60 }
 
 // The job is signed at a minute's start, in order, and not in a minute that's full without it.
-pub spec fn leaves_room(waits: [Span], rank: Int, limit: Limit) -> Bool {
+pub spec fn leaves_room(waits: [Int], rank: Int, limit: Limit) -> Bool {
   require 0 <= rank < waits.size
 
   waits[rank] % 60 == 0
@@ -83,7 +83,7 @@ pub spec fn leaves_room(waits: [Span], rank: Int, limit: Limit) -> Bool {
 
 // A job that's unsigned, or whose turn is too late, is signed in its turn. Any other is on time,
 // and a minute later it would be late, out of order or over the limit.
-pub spec fn has_its_time(waits: [Span], rank: Int, deadline: Deadline?, limit: Limit) -> Bool {
+pub spec fn has_its_time(waits: [Int], rank: Int, deadline: Int?, limit: Limit) -> Bool {
   require 0 <= rank < waits.size
 
   if deadline is some(due) and turn(rank, limit) <= due {

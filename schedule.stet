@@ -59,6 +59,12 @@ pub fn Planner.schedule(
     every signing in result.signings { is_planned(signing, @policy, zone_seed, record_sets) }
   }
 
+  claim if succeeds { are_in_order(result.signings, @policy, now, record_sets) }
+  claim if succeeds { are_paced(result.signings, @policy, now, limit, record_sets) }
+  claim if succeeds {
+    every signing in result.signings { is_marked(signing, @policy, now, record_sets) }
+  }
+
   if limit == 0 { fail :limit_is_zero }
 
   var jobs = List<Job>(), refusals = List<Refusal>()
@@ -68,6 +74,7 @@ pub fn Planner.schedule(
       job.position < position and is_job_for(job, @policy, now, record_sets)
     }
 
+    invariant jobs.all_distinct(job => job.position)
     invariant every refusal in refusals { refusal.position < position }
     invariant are_refused(refusals, self, record_sets)
     invariant every at in 0..record_sets.size {
@@ -84,12 +91,19 @@ pub fn Planner.schedule(
 
   if not pacing.can_fit(jobs.size, limit) { fail :backlog_too_long }
   pacing.put_in_order(edit jobs)
+  prove jobs.all_distinct(job => job.position)
+  prove every later in 0..jobs.size {
+    every earlier in 0..later { pacing.goes_before(jobs[earlier], jobs[later]) }
+  }
+
   waits = pacing.waits(jobs, limit)
 
   var signings = List<Signing>()
   for rank, job in jobs {
     invariant signings.size == rank
     invariant every done, signing in signings { signing.position == jobs[done].position }
+    invariant every done, signing in signings { elapsed(now, signing.time) == waits[done] }
+    invariant every signing in signings { is_marked(signing, @policy, now, record_sets) }
     invariant every signing in signings { is_planned(signing, @policy, zone_seed, record_sets) }
     invariant every at in 0..record_sets.size {
       signings.count(signing => signing.position == at)
@@ -105,6 +119,11 @@ pub fn Planner.schedule(
       window: @window(time, records.ttl, seed),
       mark: mark_for(job.deadline, waits[rank], @policy.grace),
     })
+  }
+
+  prove waits_of(signings, now) == waits
+  prove every rank, signing in signings {
+    replaced_refresh(signing, @policy, now, record_sets) == jobs[rank].deadline
   }
 
   Schedule { signings, refusals }
@@ -170,4 +189,52 @@ spec fn is_planned(signing: Signing, policy: Policy, zone_seed: u64, zone: [Reco
     and has_jitter_of(signing.window, policy, signing.time, seed)
     and elapsed(signing.window.refresh, signing.window.expiry)
       == records.ttl + policy.skew + policy.grace
+}
+
+spec fn waits_of(signings: [Signing], now: Serial) -> [Int] {
+  signings.map(signing => elapsed(now, signing.time))
+}
+
+spec fn replaced_refresh(signing: Signing, policy: Policy, now: Serial, zone: [RecordSet]) -> Int? {
+  refresh_in(try zone.get(signing.position), policy, now)
+}
+
+spec fn are_in_order(signings: [Signing], policy: Policy, now: Serial, zone: [RecordSet]) -> Bool {
+  every rank, later in signings {
+    every earlier in signings[..rank] {
+      first = replaced_refresh(earlier, policy, now, zone)
+      second = replaced_refresh(later, policy, now, zone)
+      if first == second {
+        earlier.position < later.position
+      } else {
+        first is none or (first is some(a) and second is some(b) and a < b)
+      }
+    }
+  }
+}
+
+spec fn are_paced(
+  signings: [Signing],
+  policy: Policy,
+  now: Serial,
+  limit: u32,
+  zone: [RecordSet],
+) -> Bool {
+  waits = waits_of(signings, now)
+  limit > 0 and every rank, signing in signings {
+    waits[rank] < 1 << 31
+      and pacing.leaves_room(waits, rank, limit)
+      and pacing.has_its_time(waits, rank, replaced_refresh(signing, policy, now, zone), limit)
+  }
+}
+
+spec fn is_marked(signing: Signing, policy: Policy, now: Serial, zone: [RecordSet]) -> Bool {
+  refresh = replaced_refresh(signing, policy, now, zone) else return signing.mark == :unsigned
+  wait = elapsed(now, signing.time)
+  match signing.mark {
+    :unsigned => false
+    :on_time => wait <= refresh
+    :late => refresh < wait <= refresh + policy.grace
+    :at_risk => refresh + policy.grace < wait
+  }
 }
