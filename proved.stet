@@ -3,7 +3,8 @@
 must be proved
 
 import ./jitter
-import ./sigwindow { Planner, Serial }
+import ./pacing
+import ./sigwindow { Planner, RecordSet, Schedule, Serial, record_seed }
 
 // Serial comparison agrees with real time, whichever side of a wrap the two moments fall on.
 pub proof fn serial_order_is_real_order(earlier: Moment, later: Moment) {
@@ -129,4 +130,101 @@ pub fn keeps_safe_plans(planner: Planner, now: Serial, ttl: u32, seed: u64) -> B
 
   plan = planner.plan(now, ttl, seed) catch _ { return true }
   planner.plan_despite_ttl(now, ttl, seed) == plan
+}
+
+// The arguments of one call of `schedule`.
+pub data Request {
+  planner: Planner,
+  now: Moment,
+  zone_seed: u64,
+  limit: u32,
+  zone: List<RecordSet>,
+}
+
+fn Request.schedule(self) -> Schedule {
+  @planner.schedule(Serial.at(@now), @zone_seed, @limit, @zone)
+}
+
+// Every scheduled window is the ordinary plan at its time, so all of the laws above hold of it.
+pub fn is_ordinary_plan(request: Request, rank: Size) -> Bool {
+  claim result
+
+  schedule = request.schedule() catch _ { return true }
+  signing = schedule.signings.get(rank) else return true
+  records = request.zone.get(signing.position) else return false
+  seed = record_seed(request.zone_seed, records.owner, records.record_type)
+  plan = request.planner.plan(signing.time, records.ttl, seed) catch _ { return false }
+  signing.window == plan
+}
+
+// A signing is only marked late or at risk if a signer that never paused would get to it no sooner.
+pub fn is_late_only_if_busy(request: Request, rank: Size) -> Bool {
+  claim result
+
+  schedule = request.schedule() catch _ { return true }
+  signing = schedule.signings.get(rank) else return true
+  wait = Serial.at(request.now).seconds_until(signing.time) else return false
+  signing.mark == :on_time or wait == rank / request.limit * 60
+}
+
+// Unless its mark warns otherwise, no resolver rejects the present signature, from now until the
+// last copy that was served before its replacement is dropped.
+pub fn is_accepted_until_replaced(request: Request, rank: Size, answer: Answer) -> Bool {
+  require request.now <= answer.served <= answer.used
+  require (answer.resolver_clock.seconds() - answer.used.seconds()).abs()
+    <= request.planner.policy.skew
+
+  claim result
+
+  schedule = request.schedule() catch _ { return true }
+  signing = schedule.signings.get(rank) else return true
+  if signing.mark is :unsigned | :at_risk { return true }
+  records = request.zone.get(signing.position) else return false
+  present = records.signature else return false
+
+  // A signature that spans half the counter's cycle is an open question in NOTES.md.
+  if not present.inception.is_at_or_before(present.expiry) { return true }
+
+  wait = Serial.at(request.now).seconds_until(signing.time) else return false
+  is_replaced = answer.served.seconds() > request.now.seconds() + wait
+  is_dropped = answer.used.seconds() > answer.served.seconds() + records.ttl
+  clock = Serial.at(answer.resolver_clock)
+  is_replaced
+    or is_dropped
+    or (present.inception.is_at_or_before(clock) and clock.is_at_or_before(present.expiry))
+}
+
+// The signer is never given more than its limit at once. Other signings are whole minutes away.
+pub proof fn keeps_to_the_limit(request: Request, time: Serial) {
+  claim if request.schedule() returns schedule {
+    schedule.signings.count(signing => signing.time == time) <= request.limit
+  }
+
+  if request.schedule() returns schedule {
+    now = Serial.at(request.now)
+    waits = sigwindow.waits_of(schedule.signings, now)
+    wait = sigwindow.elapsed(now, time)
+    prove every rank in 0..waits.size { pacing.leaves_room(waits, rank, request.limit) }
+    fills_no_minute_over(waits, request.limit, wait)
+    prove every signing in schedule.signings {
+      (signing.time == time) == (sigwindow.elapsed(now, signing.time) == wait)
+    }
+
+    prove schedule.signings.count(signing => signing.time == time)
+      == waits.count(each => each == wait)
+  }
+}
+
+proof fn fills_no_minute_over(waits: [Int], limit: pacing.Limit, wait: Int) {
+  require every rank in 0..waits.size { pacing.leaves_room(waits, rank, limit) }
+
+  claim waits.count(each => each == wait) <= limit
+
+  if waits.find_where(each => each == wait) is some(first) {
+    end = min(first + limit, waits.size)
+    prove every rank in end..waits.size { waits[rank] > wait }
+    prove waits[..first].count(each => each == wait) == 0
+    prove waits[end..].count(each => each == wait) == 0
+    prove waits == waits[..first] + waits[first..end] + waits[end..]
+  }
 }

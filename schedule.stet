@@ -147,7 +147,9 @@ fn mark_for(deadline: Deadline?, wait: Span, grace: u32) -> Mark {
 }
 
 // The seconds from `from` forward to `to`, around the wrap if need be.
-spec fn elapsed(from: Serial, to: Serial) -> Int { (Int(to.value) - from.value).floor_mod(1 << 32) }
+internal spec fn elapsed(from: Serial, to: Serial) -> Int {
+  (Int(to.value) - from.value).floor_mod(1 << 32)
+}
 
 // The seconds until a usable signature's refresh time, or none if the record set is unsigned.
 spec fn refresh_in(records: RecordSet, policy: Policy, now: Serial) -> Int? {
@@ -191,7 +193,7 @@ spec fn is_planned(signing: Signing, policy: Policy, zone_seed: u64, zone: [Reco
       == records.ttl + policy.skew + policy.grace
 }
 
-spec fn waits_of(signings: [Signing], now: Serial) -> [Int] {
+internal spec fn waits_of(signings: [Signing], now: Serial) -> [Int] {
   signings.map(signing => elapsed(now, signing.time))
 }
 
