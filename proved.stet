@@ -4,7 +4,10 @@ must be proved
 
 import ./jitter
 import ./pacing
-import ./sigwindow { Planner, RecordSet, Schedule, Serial, record_seed }
+import ./sigwindow {
+  Planner, RecordSet, Schedule, Serial, Signature, elapsed, is_ahead, record_seed, refresh_in,
+  waits_of,
+}
 
 // Serial comparison agrees with real time, whichever side of a wrap the two moments fall on.
 pub proof fn serial_order_is_real_order(earlier: Moment, later: Moment) {
@@ -202,12 +205,12 @@ pub proof fn keeps_to_the_limit(request: Request, time: Serial) {
 
   if request.schedule() returns schedule {
     now = Serial.at(request.now)
-    waits = sigwindow.waits_of(schedule.signings, now)
-    wait = sigwindow.elapsed(now, time)
+    waits = waits_of(schedule.signings, now)
+    wait = elapsed(now, time)
     prove every rank in 0..waits.size { pacing.leaves_room(waits, rank, request.limit) }
     fills_no_minute_over(waits, request.limit, wait)
     prove every signing in schedule.signings {
-      (signing.time == time) == (sigwindow.elapsed(now, signing.time) == wait)
+      (signing.time == time) == (elapsed(now, signing.time) == wait)
     }
 
     prove schedule.signings.count(signing => signing.time == time)
@@ -227,4 +230,89 @@ proof fn fills_no_minute_over(waits: [Int], limit: pacing.Limit, wait: Int) {
     prove waits[end..].count(each => each == wait) == 0
     prove waits == waits[..first] + waits[first..end] + waits[end..]
   }
+}
+
+// Moving now and every present signature round the counter, by one amount, changes no order, mark
+// or wait. Nor does changing the seeds.
+pub proof fn ignores_the_wrap(a: Request, b: Request) {
+  require a.planner == b.planner and a.limit == b.limit and a.zone.size == b.zone.size
+  require every at, records in a.zone {
+    records.ttl == b.zone[at].ttl
+      and is_moved(records.signature, a.now, b.zone[at].signature, b.now)
+  }
+
+  claim if a.schedule() returns first and b.schedule() returns second {
+    first.signings.size == second.signings.size and every rank, signing in first.signings {
+      moved = second.signings[rank]
+      signing.position == moved.position
+        and signing.mark == moved.mark
+        and elapsed(Serial.at(a.now), signing.time) == elapsed(Serial.at(b.now), moved.time)
+    }
+  }
+
+  if a.schedule() returns first and b.schedule() returns second {
+    refresh_times = a.zone.map(records => refresh_in(records, a.planner.policy, Serial.at(a.now)))
+    prove every at, records in b.zone {
+      refresh_in(records, b.planner.policy, Serial.at(b.now)) == refresh_times[at]
+    }
+
+    order = first.signings.map(signing => signing.position)
+    moved_order = second.signings.map(signing => signing.position)
+    prove every at in order { moved_order.has(at) } by { is_signed_if_accepted(b, at) }
+    prove every at in moved_order { order.has(at) } by { is_signed_if_accepted(a, at) }
+    same_members_sorted(
+      order,
+      moved_order,
+      (x, y) => is_ahead(refresh_times.get(x) else none, x, refresh_times.get(y) else none, y),
+    )
+
+    deadlines = order.map(at => refresh_times.get(at) else none)
+    has_one_pace(
+      waits_of(first.signings, Serial.at(a.now)),
+      waits_of(second.signings, Serial.at(b.now)),
+      deadlines,
+      a.limit,
+      0,
+    )
+  }
+}
+
+spec fn is_moved(before: Signature?, from: Moment, after: Signature?, to: Moment) -> Bool {
+  first = before else return after is none
+  second = after else return false
+  shift = elapsed(Serial.at(from), Serial.at(to))
+  elapsed(first.inception, second.inception) == shift
+    and elapsed(first.expiry, second.expiry) == shift
+}
+
+// No record set that `plan` accepts is left out.
+proof fn is_signed_if_accepted(request: Request, position: Size) {
+  require position < request.zone.size and request.zone[position].ttl <= request.planner.max_ttl()
+
+  claim if request.schedule() returns schedule {
+    schedule.signings.any(signing => signing.position == position)
+  }
+
+  if request.schedule() returns schedule {
+    prove every refusal in schedule.refusals { refusal.position != position }
+    prove schedule.refusals.count(refusal => refusal.position == position) == 0
+    prove schedule.signings.count(signing => signing.position == position) == 1
+  }
+}
+
+// The rules for times leave no choice.
+proof fn has_one_pace(a: [Int], b: [Int], deadlines: [Int?], limit: pacing.Limit, from: Int) {
+  require a.size == deadlines.size and b.size == deadlines.size and 0 <= from <= a.size
+  require every rank, deadline in deadlines {
+    pacing.leaves_room(a, rank, limit)
+      and pacing.has_its_time(a, rank, deadline, limit)
+      and pacing.leaves_room(b, rank, limit)
+      and pacing.has_its_time(b, rank, deadline, limit)
+  }
+
+  decreases a.size - from
+
+  claim every rank in from..a.size { a[rank] == b[rank] }
+
+  if from < a.size { has_one_pace(a, b, deadlines, limit, from + 1) }
 }

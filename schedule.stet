@@ -152,7 +152,7 @@ internal spec fn elapsed(from: Serial, to: Serial) -> Int {
 }
 
 // The seconds until a usable signature's refresh time, or none if the record set is unsigned.
-spec fn refresh_in(records: RecordSet, policy: Policy, now: Serial) -> Int? {
+internal spec fn refresh_in(records: RecordSet, policy: Policy, now: Serial) -> Int? {
   present = try records.signature
   left = elapsed(now, present.expiry)
   is_usable = policy.skew <= elapsed(present.inception, now) < 1 << 31 and left < 1 << 31
@@ -206,13 +206,16 @@ spec fn are_in_order(signings: [Signing], policy: Policy, now: Serial, zone: [Re
     every earlier in signings[..rank] {
       first = replaced_refresh(earlier, policy, now, zone)
       second = replaced_refresh(later, policy, now, zone)
-      if first == second {
-        earlier.position < later.position
-      } else {
-        first is none or (first is some(a) and second is some(b) and a < b)
-      }
+      is_ahead(first, earlier.position, second, later.position)
     }
   }
+}
+
+// The unsigned go first, and the rest by refresh time. Ties go by position.
+internal spec fn is_ahead(refresh: Int?, position: Int, other_refresh: Int?, other: Int) -> Bool {
+  if refresh == other_refresh { return position < other }
+  first = refresh else return true
+  other_refresh is some(second) and first < second
 }
 
 spec fn are_paced(
