@@ -1,5 +1,5 @@
 # sigwindow
-Plans the inception, refresh and expiry times of zone signatures, such as DNSSEC's. It spreads re-signing with jitter, stays correct when the 32-bit time wraps, and refuses a window that a cached answer could outlive. It only computes, so it needs no grants.
+Plans the inception, refresh and expiry times of zone signatures, such as DNSSEC's. It spreads re-signing with jitter, stays correct when the 32-bit time wraps, and refuses a window that a cached answer could outlive. It also schedules a whole zone's signing, within a limit for each minute. It only computes, so it needs no grants.
 
 Add it to your project with `stet add DIR dns/sigwindow`, where DIR is this folder.
 
@@ -43,6 +43,65 @@ All lengths of time are in seconds.
 | `plan.is_valid_at(time)` | Says whether a resolver accepts the signature at that time. |
 | `Serial.at(moment)`, `Serial { value }` | Makes a 32-bit time. It has no `<`, so compare by `is_before`, `is_at_or_before` or `seconds_until`, and move it by `plus` or `minus`. |
 
+## Scheduling a zone
+After a restart, a signer knows only each signature's inception and expiry. `planner.schedule(now, zone_seed, limit, record_sets)` says what to sign next and when, with at most `limit` signings in a minute.
+
+```stet
+import dns/sigwindow { Planner, Policy, RecordSet, Serial, Signature }
+
+const hour = 3_600
+const day = 24 * hour
+const zone_seed = 2027
+
+fn main() {
+  policy = Policy { validity: 14 * day, max_jitter: 12 * hour, skew: hour, grace: 3 * day }
+  now = Serial.at(Clock.now())
+
+  // A real signer reads these from its zone.
+  present = Signature { inception: now.minus(10 * day), expiry: now.plus(4 * day) }
+  zone = [
+    RecordSet { owner: "www.example.".bytes, record_type: 1, ttl: 300, signature: present },
+    RecordSet { owner: "new.example.".bytes, record_type: 1, ttl: 300 },
+    RecordSet { owner: "old.example.".bytes, record_type: 1, ttl: 30 * day },
+  ]
+
+  schedule = Planner.new(policy).schedule(now, zone_seed, limit: 30, record_sets: zone)
+  for signing in schedule.signings {
+    // At signing.time, and no sooner, sign with the inception and expiry in signing.window.
+    wait = now.seconds_until(signing.time) else panic("a signing is never before now")
+    Console.print("sign {signing.position} in {wait}s: {signing.mark.name}")
+  }
+
+  for refusal in schedule.refusals { Console.print("refused {refusal.position}: {refusal.reason}") }
+}
+```
+
+It prints:
+
+```text
+sign 1 in 0s: unsigned
+sign 0 in 82500s: on_time
+refused 2: an answer cached for 2592000s could outlive its signature: the policy has room for 903599s
+```
+
+demo/restart.stet shows every mark, with its window. Run it with `stet run demo/restart.stet`.
+
+- **Present signatures** are judged by today's policy and time-to-live. One is usable if it's valid now, and its inception is at least `skew` ago. Its refresh time is `expiry - skew - ttl - grace`, which may be past. A record set with no usable signature is unsigned.
+- **The order** is the unsigned first, then the rest by refresh time. Ties go by position in your list, counted from 0. A record set that's listed twice counts as two.
+- **The times** are the starts of minutes, counted from now. A record set's turn is the minute that it would get if the signer worked at the limit without a pause. It's signed then if it's unsigned, or if that's after its refresh time. Any other is signed in the latest minute that starts by its refresh time and leaves room for those after it, so a crowded minute spills earlier.
+- **Each window** is what `plan` gives at the signing's time, with the record set's `record_seed`.
+- **A time-to-live that `plan` refuses** takes no room, and comes back in `refusals`. There's no opt-out.
+- **The call fails** with a `ScheduleError` only if the limit is 0 (`limit_is_zero`), or if the last turn is 2^31 seconds or more from now (`backlog_too_long`).
+
+| Mark | The signing is |
+|-|-|
+| `unsigned` | of a record set with no usable signature |
+| `on_time` | at or before the refresh time |
+| `late` | after it, by no more than `grace` |
+| `at_risk` | later still, so **a cached answer could outlive the present signature** |
+
+Only each record set's next signing is scheduled, so ask again as you go, with the new signatures. A schedule doesn't know what you've just signed, so give a `now` that's at least a minute after your last signing, or you could go over the limit. It's best to move `now` on by whole minutes, since other steps shift the minutes, and can make a signing late that was on time.
+
 ## Rolling keys
 `planner.plan_despite_ttl(now, ttl, seed)` returns the same plan as `plan` if there is one. Where `plan` would refuse, it leaves the time-to-live out of the refresh time, so **a cached answer may outlive its signature**. To ban it, add this block to your package.stet. No program in the project that calls it will then build.
 
@@ -66,6 +125,14 @@ Of `plan`:
 - It refuses exactly a time-to-live that's over `max_ttl()`, which is the longest that fits. The refusal holds both numbers.
 - A cached answer is valid for all of its time-to-live, if it's served by the end of the grace period and the resolver's clock is within the skew margin.
 
+Of `schedule`, for every list and limit, and with any amount of jitter:
+- Every record set comes back exactly once. It's refused exactly if `plan` would refuse it, with the same numbers, and refusals are in order of position.
+- Signings are at whole minutes from now, and no minute has more than the limit.
+- The order, the times, the marks and the two failures are exactly as described above. So a signing is only late or at risk if it's made in its turn.
+- Each window equals `plan`'s at that time, with the record set's own seed.
+- If a signing is marked `on_time` or `late`, a resolver whose clock is within the skew margin accepts any answer that's served from now until that signing, for all of its time-to-live. This leaves out a present signature that spans 2^31 seconds or more, which no plan does.
+- Moving now and every present signature round the counter by the same amount changes no order, mark or wait.
+
 Of the rest:
 - `plan_despite_ttl` changes no plan that `plan` would make. Otherwise it leaves exactly skew plus grace between refresh and expiry.
 - `Planner.new` refuses exactly the policies that break its two rules, with an error for a rule that was broken, and keeps any other unchanged.
@@ -75,7 +142,8 @@ Of the rest:
 - Nothing in the package panics or runs forever.
 
 ### Where the proofs stop
-- They end at the `Window` that's returned. It's up to you to pass the right time and the time-to-live that you really serve, to put the times in the signature unchanged, and to replace it within the grace period.
+- They end at the `Window` or `Schedule` that's returned. It's up to you to pass the right time and the time-to-live that you really serve, to put the times in the signature unchanged, and to replace it within the grace period.
+- A schedule's limit is for that one schedule. It's up to you to sign at the times that it gives, and to ask again before the new signatures come due.
 - A window doesn't know what has changed since it was planned. If you raise `skew` or `grace`, or set the signer's clock back, sign again without waiting for `is_due`.
 - They take std's own claims as given, including that its SipHash follows the definition.
 - They don't say that a hash spreads its inputs. Signatures also come due together if you give them one seed, or set `max_jitter` to almost nothing.
@@ -86,6 +154,8 @@ The argument of `plus` or `minus` has to be from 0 to 2^31 - 1. Where the compil
 ### Only tested
 - That jitter spreads thousands of signatures evenly: by `plan` with row numbers, short names and long ones as seeds, and by the opt-out with row numbers, for bounds from ten minutes to 63 years.
 - That `record_seed` tells records apart, and that it and jitter give the numbers that another SipHash does.
+- That a million record sets are scheduled in seconds, with their times falling in seven different ways. It has taken under a second.
+- That a signer that asks again every minute stays on time, for one small zone.
 - The wording of the errors.
-- That the example above runs, and that the ban above stops the build of any command or C library in the project.
+- That the examples above run, and that the ban above stops the build of any command or C library in the project.
 - That a `uses` list has to name the opt-out, and that your code can't compare times with `<` or make a planner without `Planner.new`.

@@ -11,13 +11,27 @@ head -n 1 "$package/package.stet" > package.stet
 stet add "$package" dns/sigwindow
 sed -n '/^    limits/,/^$/s/^    //p' "$package/README.md" >> package.stet
 
-# The example runs under the ban, and its refresh is skew + ttl + grace before its expiry.
-sed -n '/^```stet$/,/^```$/{/^```/!p;}' "$package/README.md" > src/main.stet
+# Prints the README's block number $2, of those in the language $1.
+block() {
+  awk -v fence="\`\`\`$1" -v wanted="$2" '
+    /^```/ { is_inside = $0 == fence && ++seen == wanted; next }
+    is_inside
+  ' "$package/README.md"
+}
+
+# The first example runs under the ban, and its refresh is skew + ttl + grace before its expiry.
+block stet 1 > src/main.stet
 stet build src/main.stet --dev -o program
 ./program > printed
 expiry=$(sed -n 's/^sign from [0-9]* to //p' printed)
 refresh=$(sed -n 's/^sign again at //p' printed)
 test $(((expiry - refresh) & 0xffffffff)) = $((3600 + 300 + 3 * 86400))
+
+# The restart runs under the ban too, and prints what the README shows.
+block stet 2 > src/main.stet
+stet build src/main.stet --dev -o program
+./program > printed
+block text 1 | diff - printed
 
 # Writes the file $1, whose way in calls the method $2, and builds it as a command or a C library.
 build() {
