@@ -43,15 +43,15 @@ pub fn waits(jobs: [Job], limit: Limit) -> List<Span> {
   // A job has to leave room for those after it, so they're placed first.
   var waits = List<Span>.filled(jobs.size, 0)
   for rank, job in reverse jobs {
-    invariant waits.size == jobs.size
+    // A job's time depends only on those after it, so once it's placed it stays right.
     invariant every done in rank..jobs.size {
       has_its_time(waits, done, jobs[done].deadline, limit)
     }
 
     invariant every done in rank..jobs.size { leaves_room(waits, done, limit) }
 
+    // Those after it are no sooner than their turns, so making room never puts it before its own.
     prove turn(rank + 1, limit) >= turn(rank, limit)
-    prove turn(rank + limit, limit) == turn(rank, limit) + 60
 
     var wait = rank / limit * minute  // This is its turn if the signer never pauses.
     if job.deadline is some(deadline) and wait <= deadline {

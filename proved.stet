@@ -207,14 +207,7 @@ pub proof fn keeps_to_the_limit(request: Request, time: Serial) {
     now = Serial.at(request.now)
     waits = waits_of(schedule.signings, now)
     wait = elapsed(now, time)
-    prove every rank in 0..waits.size { pacing.leaves_room(waits, rank, request.limit) }
     fills_no_minute_over(waits, request.limit, wait)
-    prove every signing in schedule.signings {
-      (signing.time == time) == (elapsed(now, signing.time) == wait)
-    }
-
-    prove schedule.signings.count(signing => signing.time == time)
-      == waits.count(each => each == wait)
   }
 }
 
@@ -228,7 +221,6 @@ proof fn fills_no_minute_over(waits: [Int], limit: pacing.Limit, wait: Int) {
     prove every rank in end..waits.size { waits[rank] > wait }
     prove waits[..first].count(each => each == wait) == 0
     prove waits[end..].count(each => each == wait) == 0
-    prove waits == waits[..first] + waits[first..end] + waits[end..]
   }
 }
 

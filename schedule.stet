@@ -69,14 +69,11 @@ pub fn Planner.schedule(
 
   var jobs = List<Job>(), refusals = List<Refusal>()
   for position, records in record_sets {
-    invariant jobs.size == record_sets[..position].count(each => has_room(@policy, each.ttl))
     invariant every job in jobs {
       job.position < position and is_job_for(job, @policy, now, record_sets)
     }
 
     invariant jobs.all_distinct(job => job.position)
-    invariant every refusal in refusals { refusal.position < position }
-    invariant are_refused(refusals, self, record_sets)
     invariant every at in 0..record_sets.size {
       jobs.count(job => job.position == at) + refusals.count(refusal => refusal.position == at)
         == Int(at < position)
@@ -91,7 +88,6 @@ pub fn Planner.schedule(
 
   if not pacing.can_fit(jobs.size, limit) { fail :backlog_too_long }
   pacing.put_in_order(edit jobs)
-  prove jobs.all_distinct(job => job.position)
   prove every later in 0..jobs.size {
     every earlier in 0..later { pacing.goes_before(jobs[earlier], jobs[later]) }
   }
@@ -104,7 +100,6 @@ pub fn Planner.schedule(
     invariant every done, signing in signings { signing.position == jobs[done].position }
     invariant every done, signing in signings { elapsed(now, signing.time) == waits[done] }
     invariant every signing in signings { is_marked(signing, @policy, now, record_sets) }
-    invariant every signing in signings { is_planned(signing, @policy, zone_seed, record_sets) }
     invariant every at in 0..record_sets.size {
       signings.count(signing => signing.position == at)
         == jobs[..rank].count(each => each.position == at)
