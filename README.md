@@ -86,7 +86,7 @@ refused 2: an answer cached for 2592000s could outlive its signature: the policy
 
 demo/restart.stet shows every mark, with its window. Run it with `stet run demo/restart.stet`.
 
-- **Present signatures** are judged by today's policy and time-to-live. One is usable if it's valid now, and its inception is at least `skew` ago. Its refresh time is `expiry - skew - ttl - grace`, which may be past. A record set with no usable signature is unsigned.
+- **Present signatures** are judged by today's policy and time-to-live. One is usable if it's valid now, its inception is at least `skew` ago, and its expiry is less than 2^31 seconds (68 years) after its inception. Its refresh time is `expiry - skew - ttl - grace`, which may be past. A record set with no usable signature is unsigned.
 - **The order** is the unsigned first, then the rest by refresh time. Ties go by position in your list, counted from 0. A record set that's listed twice counts as two.
 - **The times** are the starts of minutes, counted from now. A record set's turn is the minute that it would get if the signer worked at the limit without a pause. It's signed then if it's unsigned, or if that's after its refresh time. Any other is signed in the latest minute that starts by its refresh time and leaves room for those after it, so a crowded minute spills earlier.
 - **Each window** is what `plan` gives at the signing's time, with the record set's `record_seed`.
@@ -130,7 +130,7 @@ Of `schedule`, for every list and limit, and with any amount of jitter:
 - Signings are at whole minutes from now, and no minute has more than the limit.
 - The order, the times, the marks and the two failures are exactly as described above. So a signing is only late or at risk if it's made in its turn.
 - Each window equals `plan`'s at that time, with the record set's own seed.
-- If a signing is marked `on_time` or `late`, a resolver whose clock is within the skew margin accepts any answer that's served from now until that signing, for all of its time-to-live. This leaves out a present signature that spans 2^31 seconds or more, which no plan does.
+- If a signing is marked `on_time` or `late`, a resolver whose clock is within the skew margin accepts any answer that's served from now until that signing, for all of its time-to-live.
 - Moving now and every present signature round the counter by the same amount changes no order, mark or wait.
 
 Of the rest:

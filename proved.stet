@@ -185,9 +185,6 @@ pub fn is_accepted_until_replaced(request: Request, rank: Size, answer: Answer) 
   records = request.zone.get(signing.position) else return false
   present = records.signature else return false
 
-  // A signature that spans half the counter's cycle is an open question in NOTES.md.
-  if not present.inception.is_at_or_before(present.expiry) { return true }
-
   wait = Serial.at(request.now).seconds_until(signing.time) else return false
   is_replaced = answer.served.seconds() > request.now.seconds() + wait
   is_dropped = answer.used.seconds() > answer.served.seconds() + records.ttl

@@ -150,7 +150,9 @@ internal spec fn elapsed(from: Serial, to: Serial) -> Int {
 internal spec fn refresh_in(records: RecordSet, policy: Policy, now: Serial) -> Int? {
   present = try records.signature
   left = elapsed(now, present.expiry)
-  is_usable = policy.skew <= elapsed(present.inception, now) < 1 << 31 and left < 1 << 31
+  is_usable = policy.skew <= elapsed(present.inception, now) < 1 << 31
+    and left < 1 << 31
+    and elapsed(present.inception, present.expiry) < 1 << 31
   if is_usable { left - policy.skew - records.ttl - policy.grace } else { none }
 }
 

@@ -5,9 +5,13 @@ import ./serial_time { Serial, Span }
 
 pub data Signature { inception: Serial, expiry: Serial }
 
-// Returns the seconds until expiry, or none if the signature isn't usable. It's usable if it's
-// valid now, and a resolver whose clock is slow by `skew` has reached its inception too.
+// Returns the seconds until expiry, or none if the signature isn't usable. It's usable if it
+// spans less than 2^31 seconds, it's valid now, and a resolver whose clock is slow by `skew` has
+// reached its inception too.
 pub fn Signature.usable_for(self, now: Serial, skew: u32) -> Span? {
+  // Resolvers could stop accepting one that spans half the counter's cycle before it expires.
+  if not @inception.is_at_or_before(@expiry) { return none }
+
   age = try @inception.seconds_until(now)
   if age < skew { return none }
   now.seconds_until(@expiry)

@@ -1,4 +1,4 @@
-// Worked examples of schedules. The first seven are the owner's.
+// Worked examples of schedules. The first eight are the owner's.
 
 import sigwindow {
   Mark, Planner, Policy, RecordSet, Refusal, Schedule, ScheduleError, Serial, Signature, Signing,
@@ -156,6 +156,11 @@ test "nothing to do" {
   expect schedule(1, []) == Schedule { signings: [], refusals: [] }
   expect schedule(0, []) fails :limit_is_zero
   expect schedule(0, [unsigned(each(300, 9_700))]) fails :limit_is_zero
+}
+
+test "a 68-year signature" {
+  expect outline(1, [expiring(2_148_473_648)]) == [(0, 1_000_000, :unsigned)]
+  expect outline(1, [expiring(2_148_473_647)]) == [(0, 2_148_473_020, :on_time)]
 }
 
 test "a mark changes one second after the refresh time, and one after the grace period" {

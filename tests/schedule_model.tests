@@ -27,7 +27,7 @@ fn Sample.record_set(self, now: Int) -> RecordSet {
 }
 
 fn Sample.refresh(self, now: Int) -> Int? {
-  is_usable = @is_signed and @age >= policy.skew and @left >= 0
+  is_usable = @is_signed and @age >= policy.skew and @left >= 0 and @age + @left < wrap / 2
   if is_usable { now + @left - policy.skew - @ttl - policy.grace } else { none }
 }
 
@@ -117,6 +117,19 @@ test "every zone of four record sets with close refresh times agrees with the mo
   for choice in 0..8.pow(4) {
     compare_with_model(wrap - 61, limit, List.filled_by(4, at => kinds[choice / 8.pow(at) % 8]))
   }
+}
+
+test "signatures that span about half a cycle agree with the model" (now: u32) {
+  left = each(0, 200, 900)
+  samples = [-1, 0, 1].map(over => Sample {
+    name: 0,
+    ttl: 0,
+    is_signed: true,
+    age: wrap / 2 - left + over,
+    left,
+  })
+
+  compare_with_model(now, 1, samples)
 }
 
 // The longest time-to-live that the policy accepts is 719.
