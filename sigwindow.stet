@@ -113,6 +113,34 @@ fn Planner.refusal(self, ttl: u32) -> TtlTooLong? {
   if ttl > @max_ttl() { TtlTooLong { ttl, max_ttl: @max_ttl() } } else { none }
 }
 
+// A cut-off has `passed` if it isn't after now. It's `too_near` if the signature would be due as
+// soon as it was made. Either way, the record set needs the next key.
+pub type CutOffError = passed | too_near
+
+CutOffError is Shown {
+  fn text(self) -> Text {
+    match self {
+      :passed => "the cut-off has passed"
+      :too_near => "the cut-off is so near that the signature would be due as soon as it was made"
+    }
+  }
+}
+
+// Plans as `plan` does, for a key that's being retired. `cut_off` is the last second in which the
+// signature may be valid, and a plan that would run past it is cut short.
+pub fn Planner.plan_until(self, now: Serial, ttl: u32, seed: u64, cut_off: Serial) -> Window
+    fails CutOffError | TtlTooLong {
+  if not now.is_before(cut_off) { fail CutOffError.passed }
+  ordinary = @plan(now, ttl, seed)
+  if ordinary.expiry.is_at_or_before(cut_off) { return ordinary }
+
+  // Jitter comes off the cut-off too, or every plan that's cut short would come due at once.
+  expiry = cut_off.minus(jitter.draw(seed, @policy.max_jitter))
+  window = @window_ending(now, ttl, expiry)
+  if not now.is_before(window.refresh) { fail CutOffError.too_near }
+  window
+}
+
 // Plans as `plan` does, but accepts a time-to-live that `plan` refuses, for an operator who wants
 // short signatures while rolling keys. The window then leaves no room for caches, though it's still
 // refreshed in time for the zone's own servers.
@@ -133,7 +161,12 @@ pub restricted fn Planner.plan_despite_ttl(self, now: Serial, ttl: u32, seed: u6
 fn Planner.window(self, now: Serial, ttl: u32, seed: u64) -> Window {
   require ttl <= @max_ttl()
 
-  expiry = now.plus(@policy.validity - jitter.draw(seed, @policy.max_jitter))
+  @window_ending(now, ttl, now.plus(@policy.validity - jitter.draw(seed, @policy.max_jitter)))
+}
+
+fn Planner.window_ending(self, now: Serial, ttl: u32, expiry: Serial) -> Window {
+  require ttl <= @max_ttl()
+
   Window {
     inception: now.minus(@policy.skew),
     refresh: expiry.minus(@policy.grace + ttl + @policy.skew),
