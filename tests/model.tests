@@ -1,6 +1,6 @@
 // Checks the package as its users see it, against plain arithmetic on time that doesn't wrap.
 
-import sigwindow { Planner, Policy, Serial, TtlTooLong }
+import sigwindow { CutOffError, Planner, Policy, Serial, TtlTooLong, Window }
 
 const wrap = 1 << 32
 
@@ -54,6 +54,45 @@ test "every small plan near the wrap agrees with a search" {
   }
 }
 
+fn compare_cut_off_with_search(planner: Planner, ttl: u32, seed: u64, now: Int, cut_off: Int) {
+  if cut_off <= now {
+    expect planner.plan_until(counter(now), ttl, seed, counter(cut_off)) fails CutOffError.passed
+    return
+  }
+
+  ordinary = planner.plan(counter(now), ttl, seed) catch TtlTooLong(refusal) {
+    expect planner.plan_until(counter(now), ttl, seed, counter(cut_off)) fails TtlTooLong {
+      ttl,
+      max_ttl: refusal.max_ttl,
+    }
+
+    return
+  }
+
+  lifetime = (Int(ordinary.expiry.value) - now).floor_mod(wrap)
+  jitter = planner.policy.validity - lifetime
+  expiry = if now + lifetime <= cut_off { now + lifetime } else { cut_off - jitter }
+  if latest_safe_refresh(planner.policy, ttl, now, expiry) is some(refresh) {
+    expect planner.plan_until(counter(now), ttl, seed, counter(cut_off))
+      == Window { ..ordinary, refresh: counter(refresh), expiry: counter(expiry) }
+  } else {
+    expect planner.plan_until(counter(now), ttl, seed, counter(cut_off)) fails CutOffError.too_near
+  }
+}
+
+test "every small plan with a cut-off near the wrap agrees with a search" {
+  policy = Policy { validity: 9, max_jitter: each(0, 1, 3), skew: each(0, 2), grace: each(0, 1) }
+  planner = Planner.new(policy)
+  ttl: u32 = each(0, 2, planner.max_ttl(), planner.max_ttl() + 1)
+  for now in wrap - 10..wrap + 3 {
+    for cut_off in now - 2..now + 12 {
+      for seed in 0..8 {
+        compare_cut_off_with_search(planner, ttl, u64(seed), now, cut_off)
+      }
+    }
+  }
+}
+
 test "a signer that waits for is_due keeps every cache valid across the wrap" (seed: u64) {
   ttl: u32 = 20
   planner = Planner.new(Policy { validity: 60, max_jitter: 15, skew: 3, grace: 0 })
@@ -71,4 +110,27 @@ test "a signer that waits for is_due keeps every cache valid across the wrap" (s
 
   // Each signature is kept for 22 to 37 seconds.
   expect 9 <= signings <= 14
+}
+
+test "a signer that retires its key keeps every cache valid, and then stops" (seed: u64) {
+  ttl: u32 = 20
+  planner = Planner.new(Policy { validity: 60, max_jitter: 15, skew: 3, grace: 0 })
+  start = wrap - 150
+  cut_off = wrap + each(-40, -1, 0, 1, 40)
+  var plan = planner.plan_until(counter(start), ttl, seed, counter(cut_off))
+  for now in start..cut_off {
+    if plan.is_due(counter(now)) {
+      plan = planner.plan_until(counter(now), ttl, seed, counter(cut_off)) catch CutOffError(why) {
+        // The old key is used until only the margins and the jitter are left.
+        expect why == :too_near and 23 <= cut_off - now <= 23 + 15
+        return
+      }
+    }
+
+    expect not plan.is_due(counter(now))
+    for clock in now - 3..=now + ttl + 3 { expect plan.is_valid_at(counter(clock)) }
+    for clock in cut_off + 1..cut_off + 70 { expect not plan.is_valid_at(counter(clock)) }
+  }
+
+  panic("the signer was never told to stop")
 }

@@ -65,3 +65,32 @@ test "windows that only the opt-out allows spread as well" {
 
   expect_even_spread(waits, planner.policy.max_jitter + day + hour, planner.policy.max_jitter)
 }
+
+test "plans that are cut short spread as well" {
+  // Even the earliest ordinary expiry is after the cut-off, so every plan is cut short.
+  policy = policy_with(each(599, hour, day, 30 * day, 1_000_000_000))
+  planner = Planner.new(Policy { ..policy, validity: policy.validity + policy.max_jitter + 1 })
+  cut_off = now.plus(policy.validity)
+  var waits = List<Int>()
+  for row in 0..signatures {
+    plan = planner.plan_until(now, hour, u64(row), cut_off)
+    waits.push(now.seconds_until(plan.refresh) else panic("a new signature is already due"))
+  }
+
+  expect_even_spread(waits, policy.max_jitter + day, policy.max_jitter)
+}
+
+test "no minute is crowded when only some plans are cut short, or some are too near" {
+  planner =
+    Planner.new(Policy { validity: 14 * day, max_jitter: 12 * hour, skew: hour, grace: hour })
+  cut_off = now.plus(each(14 * day - hour, 14 * day - 6 * hour, 9 * hour, 3 * hour + 600))
+  var due_by_minute = Map<u32, Int>()
+  for row in 0..10_000 {
+    plan = planner.plan_until(now, hour, u64(row), cut_off) catch :too_near { continue }
+    due_by_minute.increment(plan.refresh.value / 60)
+  }
+
+  // A minute has about 14, or 28 where plans that were cut short fall among those that weren't.
+  expect due_by_minute.size >= 10
+  expect due_by_minute.all((_, count) => count < 56)
+}
