@@ -130,6 +130,32 @@ CutOffError is Shown {
 // signature may be valid, and a plan that would run past it is cut short.
 pub fn Planner.plan_until(self, now: Serial, ttl: u32, seed: u64, cut_off: Serial) -> Window
     fails CutOffError | TtlTooLong {
+  spec left = elapsed(now, cut_off)
+  spec own_jitter = jitter.jitter_for(seed, @policy.max_jitter)
+  spec is_cut_short = @policy.validity - own_jitter > left
+  spec margins = ttl + @policy.skew + @policy.grace
+
+  claim if left == 0 or left >= 1 << 31 {
+    fails CutOffError.passed
+  } else if not has_room(@policy, ttl) {
+    fails TtlTooLong(refusal) and refusal.ttl == ttl and refusal.max_ttl == @max_ttl()
+  } else if is_cut_short and left <= own_jitter + margins {
+    fails CutOffError.too_near
+  } else {
+    succeeds
+  }
+
+  claim if succeeds {
+    elapsed(result.inception, now) == @policy.skew
+      and elapsed(now, result.expiry)
+        == (if is_cut_short { left } else { @policy.validity }) - own_jitter
+      and elapsed(result.refresh, result.expiry) == margins
+  }
+
+  claim if succeeds {
+    is_in_order(result, now) and result.expiry.is_at_or_before(cut_off)
+  }
+
   if not now.is_before(cut_off) { fail CutOffError.passed }
   ordinary = @plan(now, ttl, seed)
   if ordinary.expiry.is_at_or_before(cut_off) { return ordinary }
@@ -178,12 +204,17 @@ spec fn has_room(policy: Policy, ttl: u32) -> Bool {
   ttl + policy.skew + policy.grace + policy.max_jitter < policy.validity
 }
 
-// What holds of every plan, whatever its time-to-live.
+// What holds of every plan that isn't cut short, whatever its time-to-live.
 spec fn follows(plan: Window, policy: Policy, now: Serial) -> Bool {
   plan.inception.seconds_until(now) is some(backdated)
     and backdated == policy.skew
     and now.seconds_until(plan.expiry) is some(lifetime)
     and policy.validity - policy.max_jitter <= lifetime <= policy.validity
+    and is_in_order(plan, now)
+}
+
+spec fn is_in_order(plan: Window, now: Serial) -> Bool {
+  plan.inception.is_at_or_before(now)
     and now.is_before(plan.refresh)
     and plan.inception.is_before(plan.refresh)
     and plan.refresh.is_at_or_before(plan.expiry)
