@@ -1,5 +1,5 @@
 # sigwindow
-Plans the inception, refresh and expiry times of zone signatures, such as DNSSEC's. It spreads re-signing with jitter, stays correct when the 32-bit time wraps, and refuses a window that a cached answer could outlive. It also schedules a whole zone's signing, within a limit for each minute. It only computes, so it needs no grants.
+Plans the inception, refresh and expiry times of zone signatures, such as DNSSEC's. It spreads re-signing with jitter, stays correct when the 32-bit time wraps, and refuses a window that a cached answer could outlive. It can end a signature by its key's retirement, and schedule a whole zone's signing, within a limit for each minute. It only computes, so it needs no grants.
 
 Add it to your project with `stet add DIR dns/sigwindow`, where DIR is this folder.
 
@@ -37,6 +37,7 @@ All lengths of time are in seconds.
 |-|-|
 | `Planner.new(policy)` | Checks a policy. It fails with a `PolicyError` unless `validity + skew` is under 2^31 and `validity` is more than `max_jitter + skew + grace`. |
 | `planner.plan(now, ttl, seed)` | Returns a `Window` with the three times. It fails with `TtlTooLong` if, at the greatest jitter, the refresh time wouldn't be after now. |
+| `planner.plan_until(now, ttl, seed, cut_off)` | Plans a signature that ends by its key's retirement. See [Rolling keys](#rolling-keys). |
 | `planner.max_ttl()` | Returns the longest time-to-live that `plan` accepts. Stay well under it, since a record at the limit can be due again one second after every signing. |
 | `record_seed(zone_seed, owner, record_type)` | Returns a record set's own seed. A row number works as a seed too. |
 | `plan.is_due(now)` | Says whether to sign again. |
@@ -103,6 +104,62 @@ demo/restart.stet shows every mark, with its window. Run it with `stet run demo/
 Only each record set's next signing is scheduled, so ask again as you go, with the new signatures. A schedule doesn't know what you've just signed, so give a `now` that's at least a minute after your last signing, or you could go over the limit. It's best to move `now` on by whole minutes, since other steps shift the minutes, and can make a signing late that was on time.
 
 ## Rolling keys
+### Retiring a key on a set date
+`planner.plan_until(now, ttl, seed, cut_off)` plans as `plan` does, but ends the signature by `cut_off`, the last second in which it may be valid.
+
+```stet
+import dns/sigwindow { Planner, Policy, Serial, record_seed }
+
+const hour = 3_600
+const day = 24 * hour
+const zone_seed = 2027
+
+fn main() {
+  policy = Policy { validity: 14 * day, max_jitter: 12 * hour, skew: hour, grace: 3 * day }
+  planner = Planner.new(policy)
+  seed = record_seed(zone_seed, "www.example.", 1)
+  cut_off = Serial { value: 1_802_592_000 }
+
+  for days in [30, 5, 3, 0] {
+    now = cut_off.minus(days * day)  // A real signer uses Serial.at(Clock.now()).
+    plan = planner.plan_until(now, ttl: 300, seed: seed, cut_off: cut_off) catch refusal {
+      Console.print("{days} days ahead: {refusal}")
+      continue
+    }
+
+    Console.print("{days} days ahead: refresh {plan.refresh.value}, expiry {plan.expiry.value}")
+  }
+}
+```
+
+It prints:
+
+```text
+30 days ahead: refresh 1800924942, expiry 1801188042
+5 days ahead: refresh 1802307342, expiry 1802570442
+3 days ahead: the cut-off is so near that the signature would be due as soon as it was made
+0 days ahead: the cut-off has passed
+```
+
+A plan that expires at or before the cut-off is unchanged. Any other is cut short, and keeps its inception. It keeps its jitter too, so that the zone doesn't come due all at once:
+
+    expiry  = cut_off - jitter
+    refresh = expiry - skew - ttl - grace
+
+The call has no opt-out, and fails with the first of these that applies.
+
+| Failure | When |
+|-|-|
+| `CutOffError.passed` | The cut-off isn't after now. One that's 2^31 seconds or more ahead counts as passed. |
+| `TtlTooLong` | `plan` refuses the time-to-live. |
+| `CutOffError.too_near` | The plan is cut short, and its refresh time wouldn't be after now. |
+
+- **Have the next key ready `max_jitter + skew + ttl + grace` before the cut-off.** From then on, record sets start to be refused as `too_near`, each at its own time. A signature that was cut short can't be extended, so replace it with the next key's when it's due.
+- **Schedules take no cut-off.** Call `plan_until` at each signing's time, with the record set's `record_seed`, and use its window in place of the schedule's.
+- **A resolver goes by its own clock,** so one that's slow accepts a signature for that much longer. If that matters, give a cut-off that's `skew` earlier.
+- **Signatures that you've already made aren't shortened,** so start to use the call at least `validity` before the cut-off.
+
+### Signatures that are shorter than their time-to-live
 `planner.plan_despite_ttl(now, ttl, seed)` returns the same plan as `plan` if there is one. Where `plan` would refuse, it leaves the time-to-live out of the refresh time, so **a cached answer may outlive its signature**. To ban it, add this block to your package.stet. No program in the project that calls it will then build.
 
     limits
@@ -124,6 +181,13 @@ Of `plan`:
 - It leaves exactly the time-to-live, plus skew, plus grace, between refresh and expiry.
 - It refuses exactly a time-to-live that's over `max_ttl()`, which is the longest that fits. The refusal holds both numbers.
 - A cached answer is valid for all of its time-to-live, if it's served by the end of the grace period and the resolver's clock is within the skew margin.
+
+Of `plan_until`, for every cut-off that's less than 2^31 seconds (68 years) from now:
+- The signature isn't valid from the second after the cut-off, until the counter comes round to its inception again.
+- A plan that would have expired by the cut-off is neither changed nor refused.
+- The three times and the three failures are exactly as described above, with the seed's usual jitter. Inception, now, refresh and expiry are in that order, and a new signature isn't due at once.
+- A cached answer is valid for all of its time-to-live, on the same terms as `plan`'s.
+- Two signatures that are cut short together, with one policy, time-to-live and cut-off, come due exactly as far apart as their jitter is.
 
 Of `schedule`, for every list and limit, and with any amount of jitter:
 - Every record set comes back exactly once. It's refused exactly if `plan` would refuse it, with the same numbers, and refusals are in order of position.
@@ -153,6 +217,8 @@ The argument of `plus` or `minus` has to be from 0 to 2^31 - 1. Where the compil
 
 ### Only tested
 - That jitter spreads thousands of signatures evenly: by `plan` with row numbers, short names and long ones as seeds, and by the opt-out with row numbers, for bounds from ten minutes to 63 years.
+- That plans which are cut short spread evenly too, and that no minute is crowded when only some of them are.
+- That a signer that retires its key is told to stop in time, for one small policy.
 - That `record_seed` tells records apart, and that it and jitter give the numbers that another SipHash does.
 - That a million record sets are scheduled in seconds, with their times falling in seven different ways. It has taken under a second.
 - That a signer that asks again every minute stays on time, for one small zone.

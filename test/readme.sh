@@ -33,6 +33,12 @@ stet build src/main.stet --dev -o program
 ./program > printed
 block text 1 | diff - printed
 
+# So does the key's retirement, which needs no opt-out.
+block stet 3 > src/main.stet
+stet build src/main.stet --dev -o program
+./program > printed
+block text 2 | diff - printed
+
 # Writes the file $1, whose way in calls the method $2, and builds it as a command or a C library.
 build() {
   entry='fn main() { Console.print("{plan_refresh()}") }'
