@@ -155,7 +155,7 @@ The call has no opt-out, and fails with the first of these that applies.
 | `CutOffError.too_near` | The plan is cut short, and its refresh time wouldn't be after now. |
 
 - **Have the next key ready `max_jitter + skew + ttl + grace` before the cut-off.** From then on, record sets start to be refused as `too_near`, each at its own time. A signature that was cut short can't be extended, so replace it with the next key's when it's due.
-- **Schedules take no cut-off.** Call `plan_until` at each signing's time, with the record set's `record_seed`, and use its window in place of the schedule's.
+- **Schedules take no cut-off.** Call `plan_until` at each signing's time, with the record set's `record_seed`, and use its window in place of the schedule's. Read [Where the proofs stop](#where-the-proofs-stop) first, since doing only that can let signatures expire.
 - **A resolver goes by its own clock,** so one that's slow accepts a signature for that much longer. If that matters, give a cut-off that's `skew` earlier.
 - **Signatures that you've already made aren't shortened,** so start to use the call at least `validity` before the cut-off.
 
@@ -168,7 +168,7 @@ The call has no opt-out, and fails with the first of these that applies.
 If you already have `limits` blocks, add the `nobody` line to each of them instead, since a program can have only one. A block with a path, such as `limits src/main.stet`, **bans nothing for your other programs**, so see that every program has a block.
 
 ## What's proved
-For every policy, time, time-to-live and seed, on either side of a wrap.
+These hold for every policy, time, time-to-live and seed, on either side of a wrap.
 
 Of both `plan` and `plan_despite_ttl`:
 - Inception is exactly now minus the skew margin. Inception, now, refresh and expiry are in that order, and a new signature isn't due at once.
@@ -183,7 +183,7 @@ Of `plan`:
 - A cached answer is valid for all of its time-to-live, if it's served by the end of the grace period and the resolver's clock is within the skew margin.
 
 Of `plan_until`, for every cut-off that's less than 2^31 seconds (68 years) from now:
-- The signature isn't valid from the second after the cut-off, until the counter comes round to its inception again.
+- A resolver rejects the signature once its own clock is past the cut-off, until the counter comes round to the inception again. One whose clock is slow still accepts it for that much longer.
 - A plan that would have expired by the cut-off is neither changed nor refused.
 - The three times and the three failures are exactly as described above, with the seed's usual jitter. Inception, now, refresh and expiry are in that order, and a new signature isn't due at once.
 - A cached answer is valid for all of its time-to-live, on the same terms as `plan`'s.
@@ -193,8 +193,8 @@ Of `schedule`, for every list and limit, and with any amount of jitter:
 - Every record set comes back exactly once. It's refused exactly if `plan` would refuse it, with the same numbers, and refusals are in order of position.
 - Signings are at whole minutes from now, and no minute has more than the limit.
 - The order, the times, the marks and the two failures are exactly as described above. So a signing is only late or at risk if it's made in its turn.
-- Each window equals `plan`'s at that time, with the record set's own seed.
-- If a signing is marked `on_time` or `late`, a resolver whose clock is within the skew margin accepts any answer that's served from now until that signing, for all of its time-to-live.
+- Each window equals `plan`'s at that time, with the record set's own seed. It knows of no cut-off.
+- If a signing is marked `on_time` or `late`, the present signature lasts long enough. An answer that's served with it, from now until that signing, is valid for all of its time-to-live, if the resolver's clock is within the skew margin.
 - Moving now and every present signature round the counter by the same amount changes no order, mark or wait.
 
 Of the rest:
@@ -207,7 +207,8 @@ Of the rest:
 
 ### Where the proofs stop
 - They end at the `Window` or `Schedule` that's returned. It's up to you to pass the right time and the time-to-live that you really serve, to put the times in the signature unchanged, and to replace it within the grace period.
-- A schedule's limit is for that one schedule. It's up to you to sign at the times that it gives, and to ask again before the new signatures come due.
+- A schedule's limit and marks are for that one schedule. It's up to you to sign at the times that it gives, and to ask again before the new signatures come due.
+- **Using `schedule` and `plan_until` together is neither proved nor tested, and can let signatures expire.** A schedule may ask you to replace a signature that was cut short before it's due. `plan_until` then gives it the same expiry, so the next schedule asks for it again, while the others wait. Use the next key whenever `plan_until` gives no later an expiry than the present signature's.
 - A window doesn't know what has changed since it was planned. If you raise `skew` or `grace`, or set the signer's clock back, sign again without waiting for `is_due`.
 - They take std's own claims as given, including that its SipHash follows the definition.
 - They don't say that a hash spreads its inputs. Signatures also come due together if you give them one seed, or set `max_jitter` to almost nothing.
@@ -218,10 +219,10 @@ The argument of `plus` or `minus` has to be from 0 to 2^31 - 1. Where the compil
 ### Only tested
 - That jitter spreads thousands of signatures evenly: by `plan` with row numbers, short names and long ones as seeds, and by the opt-out with row numbers, for bounds from ten minutes to 63 years.
 - That plans which are cut short spread evenly too, and that no minute is crowded when only some of them are.
-- That a signer that retires its key is told to stop in time, for one small policy.
+- That a signer that goes by `is_due` and retires its key is told to stop in time, for one small policy.
 - That `record_seed` tells records apart, and that it and jitter give the numbers that another SipHash does.
 - That a million record sets are scheduled in seconds, with their times falling in seven different ways. It has taken under a second.
-- That a signer that asks again every minute stays on time, for one small zone.
+- That a signer that asks again every minute stays on time, for one small zone with no cut-off.
 - The wording of the errors.
 - That the examples above run, and that the ban above stops the build of any command or C library in the project.
 - That a `uses` list has to name the opt-out, and that your code can't compare times with `<` or make a planner without `Planner.new`.
