@@ -28,7 +28,7 @@ README.md or NOTES.md names each of these, and each could hurt a user. The numbe
 - **A cut-off can't say "never".** At 1,800,000,000, the year 2100, the year 9999 and `0xffff_ffff` are all refused as having passed. One that's just over 2^31 seconds in the past gets a full plan.
 - **New record sets go ahead of signatures that are about to expire.** At 1,004,000, with a limit of 1 and 20 unsigned record sets, the signature is replaced at 1,005,200, after its expiry. Its mark is `at_risk`.
 - **A refused record set gets no warning of its expiry.** If its time-to-live is raised to 9,700, then 10 seconds before it expires it's only in `refusals`.
-- **Setting the clock back a second makes a new signature `unsigned`,** so a zone that was just signed is all signed again, ahead of any that are due.
+- **Setting the clock back makes the newest signatures `unsigned`.** One that's made at 1,000,000 is unsigned at 999,999, so it's signed again ahead of any that are due.
 - **Asking off the minute makes a signing late.** Two record sets with a limit of 1 are on time if asked at 1,004,280. Asked at 1,004,341, a second after the first was to be signed, the second is late.
 
 ### What else was tried, and held
