@@ -1,4 +1,4 @@
-// Worked examples of schedules. The first eight are the owner's.
+// Worked examples of schedules. The first twelve are the owner's.
 
 import sigwindow {
   Mark, Planner, Policy, RecordSet, Refusal, Schedule, ScheduleError, Serial, Signature, Signing,
@@ -31,8 +31,8 @@ fn schedule(limit: u32, zone: [RecordSet], now: u32 = 1_000_000) -> Schedule {
 }
 
 // Returns each signing's position, time and mark.
-fn outline(limit: u32, zone: [RecordSet]) -> List<(Int, u32, Mark)> {
-  schedule(limit, zone).signings
+fn outline(limit: u32, zone: [RecordSet], now: u32 = 1_000_000) -> List<(Int, u32, Mark)> {
+  schedule(limit, zone, now).signings
     .map(signing => (Int(signing.position), signing.time.value, signing.mark))
 }
 
@@ -161,6 +161,51 @@ test "nothing to do" {
 test "a 68-year signature" {
   expect outline(1, [expiring(2_148_473_648)]) == [(0, 1_000_000, :unsigned)]
   expect outline(1, [expiring(2_148_473_647)]) == [(0, 2_148_473_020, :on_time)]
+}
+
+// The last is due first, for its long time-to-live, but has the newest signature.
+fn one_newer() -> List<RecordSet> {
+  List.filled(3, expiring(1_001_200)) + [expiring(1_008_040, ttl: 7_200, inception: 997_940)]
+}
+
+test "the oldest goes early" {
+  expect outline(1, one_newer()) == [
+    (0, 1_000_420, :on_time),
+    (1, 1_000_480, :on_time),
+    (3, 1_000_540, :on_time),
+    (2, 1_000_600, :on_time),
+  ]
+
+  expect schedule(1, one_newer()).signings[2].window == window(1_000_440, 1_003_040, 1_010_540)
+}
+
+test "within a minute, signings are in order of refresh time" {
+  expect outline(2, one_newer()) == [
+    (3, 1_000_540, :on_time),
+    (0, 1_000_540, :on_time),
+    (1, 1_000_600, :on_time),
+    (2, 1_000_600, :on_time),
+  ]
+}
+
+test "the oldest goes early across the wrap" {
+  zone = List.filled(3, expiring(6_200, inception: 4_294_962_296))
+    + [expiring(13_040, ttl: 7_200, inception: 2_940)]
+  expect outline(1, zone, now: 5_000)
+    == [(0, 5_420, :on_time), (1, 5_480, :on_time), (3, 5_540, :on_time), (2, 5_600, :on_time)]
+}
+
+test "in a backlog, only the times of on-time signings are shared out" {
+  zone = [unsigned()]
+    + List.filled(3, expiring(1_000_780))
+    + [expiring(1_007_660, ttl: 7_200, inception: 997_560)]
+  expect outline(1, zone) == [
+    (0, 1_000_000, :unsigned),
+    (1, 1_000_060, :on_time),
+    (4, 1_000_120, :on_time),
+    (2, 1_000_180, :on_time),
+    (3, 1_000_240, :late),
+  ]
 }
 
 test "a mark changes one second after the refresh time, and one after the grace period" {
