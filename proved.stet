@@ -236,6 +236,30 @@ pub fn is_late_only_if_busy(request: Request, rank: Size) -> Bool {
   signing.mark == :on_time or wait == rank / request.limit * 60
 }
 
+// No signature is replaced in an earlier minute than an older one, if both are on time and would
+// still be with their times swapped. So a fresh signature never takes the minute that an old one
+// needs.
+pub fn replaces_the_oldest_first(request: Request, ranks: [Size; 2]) -> Bool {
+  claim result
+
+  schedule = request.schedule() catch _ { return true }
+  first = schedule.signings.get(ranks[0]) else return true
+  second = schedule.signings.get(ranks[1]) else return true
+  if first.mark != :on_time or second.mark != :on_time { return true }
+  if not first.time.is_before(second.time) { return true }
+
+  records = request.zone.get(first.position) else return false
+  replaced_first = records.signature else return false
+  replaced_second = request.zone.get(second.position)?.signature else return false
+  policy = request.planner.policy
+  left = second.time.seconds_until(replaced_first.expiry) else return true
+  if left < Int(policy.skew) + records.ttl + policy.grace { return true }  // It couldn't wait.
+
+  first_age = replaced_first.inception.seconds_until(Serial.at(request.now)) else return false
+  second_age = replaced_second.inception.seconds_until(Serial.at(request.now)) else return false
+  first_age >= second_age
+}
+
 // Unless its mark warns otherwise, no resolver rejects the present signature, from now until the
 // last copy that was served before its replacement is dropped.
 pub fn is_accepted_until_replaced(request: Request, rank: Size, answer: Answer) -> Bool {

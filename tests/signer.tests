@@ -1,6 +1,7 @@
 // Runs a signer that asks for a schedule every minute, makes that minute's signings and stores
 // their windows. The worked examples are the owner's.
 
+import random
 import sigwindow { Planner, Policy, RecordSet, Serial, Signature, Signing, Window, record_seed }
 
 const hour = 3_600
@@ -62,4 +63,19 @@ test "in a larger zone, those that come due again make only as many late" {
   expect made.count(signing => signing.mark == :on_time) == 2_060
   expect made.count(signing => signing.mark == :late) == 20
   expect made.size == 2_080
+}
+
+// The crowd fills up to 80 minutes, and each of the few lasts 40 or more. So they come due again
+// for at most two minutes of that run, which the grace period covers.
+test "a few long times-to-live put no signature at risk" (seed: u64, start: Serial) {
+  var rng = random.new(seed)
+  limit = 1 + rng.below(3)
+  var ttls = repeated(limit * (20 + rng.below(61)), 300)
+  for _ in 0..limit { ttls.push(u32(3_000 + rng.below(4_000))) }
+  rng.shuffle(edit ttls)
+
+  made =
+    Signer.new(Policy { ..small, max_jitter: each(0, 300) }, u32(limit), start, ttls).run(11_000)
+  expect made.all(signing => signing.mark is :on_time | :late)
+  expect Set.of(made.map(signing => signing.position)).size == ttls.size
 }
