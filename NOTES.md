@@ -11,10 +11,12 @@
 4. If I give each record set its own seed, and allow several minutes of jitter, my single plans don't all come due in the same minute.
 5. Nothing changes when the 32-bit counter wraps: inception, the time of signing, refresh and expiry stay in that order under serial comparison, and a schedule keeps its order, marks and waits.
 6. Every record set comes back from a schedule exactly once, and no minute has more signings than my limit, whatever the seeds and however little jitter I allow.
-7. A schedule replaces no usable signature after its refresh time, unless signing in order from now, without a pause, would miss it too. Its mark then tells me how badly.
+7. A schedule replaces no usable signature after its refresh time, unless signing in order of refresh time from now, with the unsigned first and without a pause, would miss it too. Its mark then tells me how badly.
 8. Every window in a schedule is the ordinary plan at the time of its signing, so it keeps all of that plan's rules.
 9. No signature that's planned with a cut-off is valid after it, on either side of the counter's wrap.
 10. A cut-off never changes a plan that would have expired by then anyway.
+11. No signature is replaced in an earlier minute than an older one, if both are on time and would still be with their times swapped, on either side of the counter's wrap.
+12. Choosing the oldest changes no record set's mark, and no minute's number of signings.
 
 ## Other rules
 - A signature is valid in the very second of its inception and of its expiry.

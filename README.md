@@ -89,7 +89,9 @@ demo/restart.stet shows every mark, with its window. Run it with `stet run demo/
 
 - **Present signatures** are judged by today's policy and time-to-live. One is usable if it's valid now, its inception is at least `skew` ago, and its expiry is less than 2^31 seconds (68 years) after its inception. Its refresh time is `expiry - skew - ttl - grace`, which may be past. A record set with no usable signature is unsigned.
 - **The order** is the unsigned first, then the rest by refresh time. Ties go by position in your list, counted from 0. A record set that's listed twice counts as two.
-- **The times** are the starts of minutes, counted from now. A record set's turn is the minute that it would get if the signer worked at the limit without a pause. It's signed then if it's unsigned, or if that's after its refresh time. Any other is signed in the latest minute that starts by its refresh time and leaves room for those after it, so a crowded minute spills earlier.
+- **The times** are the starts of minutes, counted from now. A record set's turn is the minute that it would get if the signer worked in that order, at the limit, without a pause. It's signed then if it's unsigned, or if that's after its refresh time. Any other is on time, and reserves the latest minute that starts by its refresh time and leaves room for those after it, so a crowded minute spills earlier.
+- **The oldest signatures go early.** The reserved times are shared out among the on-time record sets, latest time first. Each goes to the newest signature that has no time yet, and whose refresh time is at or after it. The newest is the one whose inception is the fewest seconds before now, and a tie goes to the one that's later in the order.
+- **Signings are listed** by time, and within a minute in the order above.
 - **Each window** is what `plan` gives at the signing's time, with the record set's `record_seed`.
 - **A time-to-live that `plan` refuses** takes no room, and comes back in `refusals`. There's no opt-out.
 - **The call fails** with a `ScheduleError` only if the limit is 0 (`limit_is_zero`), or if the last turn is 2^31 seconds or more from now (`backlog_too_long`).

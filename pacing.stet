@@ -11,11 +11,12 @@ pub type Limit = u32 where it > 0
 // The seconds until a present signature's refresh time, which are negative if that's past.
 pub type Deadline = Int where -max_span <= it <= max_span
 
-// A record set that's waiting to be signed. It has no deadline if it's unsigned.
-pub data Job { position: Size, deadline: Deadline? }
+// A record set that's waiting to be signed. `age` is the seconds since its present signature's
+// inception. If it's unsigned, it has no deadline, and its age is 0.
+pub data Job { position: Size, deadline: Deadline?, age: Span }
 
 // Puts the unsigned first, and then the rest by deadline. Ties go by position.
-pub fn put_in_order(edit jobs: List<Job>) {
+pub fn put_in_order(edit jobs: [Job]) {
   claim is_permutation(jobs, old jobs)
   claim jobs.sorted(goes_before)
 
@@ -32,7 +33,7 @@ pub fn can_fit(count: Size, limit: Limit) -> Bool {
   (count - 1) / limit <= max_span / minute
 }
 
-// Returns the seconds until each job is signed. The jobs are signed in the order that's given.
+// Returns the seconds until each signing, if the jobs were signed in the order that's given.
 pub fn waits(jobs: [Job], limit: Limit) -> List<Span> {
   require can_fit(jobs.size, limit)
 
@@ -66,6 +67,50 @@ pub fn waits(jobs: [Job], limit: Limit) -> List<Span> {
   }
 
   waits
+}
+
+// Takes jobs that are in order, with their waits, and moves each job to the wait that it's to have.
+// Those that are on time share out their waits, so that it's the oldest signatures that go early.
+// Going by deadline alone, a job with a short life would be first again as soon as it was signed.
+pub fn share_out(edit jobs: List<Job>, waits: [Span]) {
+  require waits.size == jobs.size
+
+  give_latest_to_newest(edit jobs, waits)
+  order_each_minute(edit jobs, waits)
+}
+
+fn give_latest_to_newest(edit jobs: List<Job>, waits: [Span]) {
+  require waits.size == jobs.size
+
+  // The jobs from `next` on have joined the candidates. A job that isn't on time keeps its wait,
+  // since it finds no candidates left, and no job before it can wait that long.
+  var candidates = Heap<Job>(), next = jobs.size
+  for rank, wait in reverse waits {
+    while next > rank or (next > 0 and jobs[next - 1].can_wait(wait)) {
+      next -= 1
+      candidates.push(jobs[next], is_newer)
+    }
+
+    jobs[rank] = candidates.pop(is_newer) else panic("there's a candidate for each wait")
+  }
+}
+
+fn Job.can_wait(self, wait: Span) -> Bool { @deadline is some(due) and wait <= due }
+
+// Of two that are the same age, the one that's later in order counts as the newer.
+fn is_newer(a: Job, b: Job) -> Bool {
+  (a.age, b.urgency(), b.position) < (b.age, a.urgency(), a.position)
+}
+
+fn order_each_minute(edit jobs: List<Job>, waits: [Span]) {
+  require waits.size == jobs.size
+
+  var first = 0
+  for last, wait in waits {
+    if waits.get(last + 1) == wait { continue }
+    put_in_order(edit jobs[first..last + 1])
+    first = last + 1
+  }
 }
 
 // The wait that a job would have if the signer worked from now, at the limit, without a pause.

@@ -1,5 +1,9 @@
 fn jobs_with(deadlines: [Deadline?]) -> List<Job> {
-  List.filled_by(deadlines.size, position => Job { position, deadline: deadlines[position] })
+  List.filled_by(deadlines.size, position => Job {
+    position,
+    deadline: deadlines[position],
+    age: 0,
+  })
 }
 
 test "the unsigned come first, then the earliest deadline, and ties go by position" {

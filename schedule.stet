@@ -82,7 +82,7 @@ pub fn Planner.schedule(
     if @refusal(records.ttl) is some(reason) {
       refusals.push(Refusal { position, reason })
     } else {
-      jobs.push(Job { position, deadline: @deadline(now, records) })
+      jobs.push(@job(now, position, records))
     }
   }
 
@@ -93,6 +93,7 @@ pub fn Planner.schedule(
   }
 
   waits = pacing.waits(jobs, limit)
+  pacing.share_out(edit jobs, waits)
 
   var signings = List<Signing>()
   for rank, job in jobs {
@@ -125,15 +126,16 @@ pub fn Planner.schedule(
 }
 
 // Judges the present signature by today's policy and time-to-live, whatever it was planned with.
-// Returns none if the record set is unsigned.
-fn Planner.deadline(self, now: Serial, records: RecordSet) -> Deadline? {
+fn Planner.job(self, now: Serial, position: Size, records: RecordSet) -> Job {
   require records.ttl <= @max_ttl()
 
-  claim result == refresh_in(records, @policy, now)
-
-  present = try records.signature
-  left = try present.usable_for(now, @policy.skew)
-  left - @policy.skew - records.ttl - @policy.grace
+  if records.signature is some(present)
+      and present.usable_for(now, @policy.skew) is some(left)
+      and present.inception.seconds_until(now) is some(age) {
+    Job { position, deadline: left - @policy.skew - records.ttl - @policy.grace, age }
+  } else {
+    Job { position, deadline: none, age: 0 }
+  }
 }
 
 fn mark_for(deadline: Deadline?, wait: Span, grace: u32) -> Mark {

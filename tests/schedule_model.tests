@@ -62,6 +62,23 @@ fn model_mark(time: Int, refresh_time: Int?) -> Mark {
   if time > refresh + policy.grace { :at_risk } else if time > refresh { :late } else { :on_time }
 }
 
+// Takes the samples and their times in order of refresh time, and shares out the on-time ones.
+fn shared_times(now: Int, samples: [Sample], times: [Int]) -> List<Int> {
+  var shared = copy times, waiting = List<Int>()
+  for rank, sample in samples {
+    if model_mark(times[rank], sample.refresh(now)) == :on_time { waiting.push(rank) }
+  }
+
+  for time in waiting.map(rank => times[rank]).sorted().reversed() {
+    able = waiting.filter(rank => samples[rank].refresh(now) is some(refresh) and refresh >= time)
+    newest = able.min_by(rank => (samples[rank].age, -rank)) else panic("nothing can wait")
+    shared[newest] = time
+    waiting.retain(rank => rank != newest)
+  }
+
+  shared
+}
+
 fn model_plan(records: RecordSet, time: Int) -> Window {
   seed = record_seed(zone_seed, records.owner, records.record_type)
   Planner.new(policy).plan(counter(time), records.ttl, seed)
@@ -84,13 +101,16 @@ fn model(now: Int, limit: u32, samples: [Sample]) -> Schedule {
   }
 
   refresh_times = order.map(position => samples[position].refresh(now))
+  times = model_times(now, limit, refresh_times)
+  shared = shared_times(now, order.map(position => samples[position]), times)
+
   var signings = List<Signing>()
-  for rank, time in model_times(now, limit, refresh_times) {
+  for rank in List.filled_by(order.size, rank => rank).sorted_by(rank => (shared[rank], rank)) {
     signings.push(Signing {
       position: order[rank],
-      time: counter(time),
-      window: model_plan(samples[order[rank]].record_set(now), time),
-      mark: model_mark(time, refresh_times[rank]),
+      time: counter(shared[rank]),
+      window: model_plan(samples[order[rank]].record_set(now), shared[rank]),
+      mark: model_mark(times[rank], refresh_times[rank]),
     })
   }
 
@@ -116,6 +136,22 @@ test "every zone of four record sets with close refresh times agrees with the mo
   limit: u32 = each(1, 2, 3)
   for choice in 0..8.pow(4) {
     compare_with_model(wrap - 61, limit, List.filled_by(4, at => kinds[choice / 8.pow(at) % 8]))
+  }
+}
+
+test "every zone of four record sets with close ages agrees with the model" {
+  // There are three ages, each with a refresh time in one of three minutes.
+  kinds = List.filled_by(9, kind => Sample {
+    name: 0,
+    ttl: 0,
+    is_signed: true,
+    age: 60 + kind % 3,
+    left: 60 + kind / 3 * 60 + 90,
+  })
+
+  limit: u32 = each(1, 2, 3)
+  for choice in 0..9.pow(4) {
+    compare_with_model(61, limit, List.filled_by(4, at => kinds[choice / 9.pow(at) % 9]))
   }
 }
 
