@@ -74,19 +74,62 @@ pub fn waits(jobs: [Job], limit: Limit) -> List<Span> {
 // Going by deadline alone, a job with a short life would be first again as soon as it was signed.
 pub fn share_out(edit jobs: List<Job>, waits: [Span]) {
   require waits.size == jobs.size
+  proved require are_in_order(jobs) and never_fall(waits) and jobs.all_distinct(job => job.position)
+
+  claim is_shared_out(jobs, old jobs, waits)
 
   give_latest_to_newest(edit jobs, waits)
+  spec given = jobs
+  proof permutation_distinct(given, old jobs, job => job.position)
   order_each_minute(edit jobs, waits)
+  proof permutation_transitive(jobs, given, old jobs)
 }
 
 fn give_latest_to_newest(edit jobs: List<Job>, waits: [Span]) {
   require waits.size == jobs.size
+  proved require are_in_order(jobs) and never_fall(waits)
+
+  claim is_permutation(jobs, old jobs) and jobs.size == waits.size
+  claim every rank, job in jobs { may_stand_in(job, (old jobs)[rank], waits[rank]) }
+  claim every later in 0..jobs.size {
+    every earlier in 0..later { is_fair(jobs[earlier], jobs[later], waits[later]) }
+  }
 
   // The jobs from `next` on have joined the candidates. A job that isn't on time keeps its wait,
   // since it finds no candidates left, and no job before it can wait that long.
+  spec queue = jobs
   var candidates = Heap<Job>(), next = jobs.size
   for rank, wait in reverse waits {
+    invariant jobs.size == waits.size and 0 <= next <= rank and candidates.size == rank - next
+    invariant every at in 0..rank { jobs[at] == queue[at] }
+    invariant is_heap(candidates.items(), is_newer)
+    invariant is_permutation(candidates.items() + jobs[rank..], queue[next..])
+    invariant every at in 0..rank {
+      rank == jobs.size or queue[at].can_wait(waits[rank]) == (at >= next)
+    }
+
+    invariant every job in candidates.items() { rank < jobs.size and job.can_wait(waits[rank]) }
+    invariant every done in rank..jobs.size { may_stand_in(jobs[done], queue[done], waits[done]) }
+    invariant every done in rank..jobs.size {
+      every job in candidates.items() { is_fair(job, jobs[done], waits[done]) }
+    }
+
+    invariant every done in rank..jobs.size {
+      every earlier in rank..done { is_fair(jobs[earlier], jobs[done], waits[done]) }
+    }
+
+    spec before = next
     while next > rank or (next > 0 and jobs[next - 1].can_wait(wait)) {
+      invariant 0 <= next <= before and candidates.size == rank + 1 - next
+      invariant is_heap(candidates.items(), is_newer)
+      invariant is_permutation(candidates.items() + jobs[rank + 1..], queue[next..])
+      invariant every at in next..rank { queue[at].can_wait(wait) }
+      invariant next >= rank or queue[rank].can_wait(wait)
+      invariant every job in candidates.items() { may_stand_in(job, queue[rank], wait) }
+      invariant every done in rank + 1..jobs.size {
+        every job in candidates.items() { is_fair(job, jobs[done], waits[done]) }
+      }
+
       next -= 1
       candidates.push(jobs[next], is_newer)
     }
@@ -95,20 +138,55 @@ fn give_latest_to_newest(edit jobs: List<Job>, waits: [Span]) {
   }
 }
 
-fn Job.can_wait(self, wait: Span) -> Bool { @deadline is some(due) and wait <= due }
+pub fn Job.can_wait(self, wait: Span) -> Bool { @deadline is some(due) and wait <= due }
 
 // Of two that are the same age, the one that's later in order counts as the newer.
 fn is_newer(a: Job, b: Job) -> Bool {
+  claim result == (a.age < b.age or (a.age == b.age and goes_before(b, a)))
+
   (a.age, b.urgency(), b.position) < (b.age, a.urgency(), a.position)
 }
 
+// Only the jobs that are on time have moved, and they come last in their minute.
 fn order_each_minute(edit jobs: List<Job>, waits: [Span]) {
   require waits.size == jobs.size
+  proved require never_fall(waits) and jobs.all_distinct(job => job.position)
+  proved require is_listed(jobs, waits, 0)
 
+  claim jobs.size == waits.size and is_permutation(jobs, old jobs)
+  claim every rank, job in jobs { may_stand_in(job, (old jobs)[rank], waits[rank]) }
+  claim is_listed(jobs, waits, jobs.size)
+
+  spec given = jobs
   var first = 0
   for last, wait in waits {
-    if waits.get(last + 1) == wait { continue }
+    invariant jobs.size == waits.size and 0 <= first <= last and (last < jobs.size or first == last)
+    invariant is_permutation(jobs, given)
+    invariant every rank, job in jobs { may_stand_in(job, given[rank], waits[rank]) }
+    invariant every rank in first..last {
+      waits[rank] == waits[last] and is_on_time(jobs[rank], waits[rank])
+    }
+
+    invariant first == 0
+      or first == jobs.size
+      or waits[first - 1] < waits[first]
+      or not is_on_time(jobs[first - 1], waits[first - 1])
+    invariant is_listed(jobs, waits, first)
+
+    if jobs[last].can_wait(wait) and waits.get(last + 1) == wait { continue }
+    spec before = jobs
     put_in_order(edit jobs[first..last + 1])
+    prove is_permutation(jobs, before)
+    prove jobs.all_distinct(job => job.position)
+    prove every rank in first..last + 1 {
+      any from in first..last + 1 { jobs[rank] == before[from] }
+    }
+
+    prove every rank in 0..jobs.size { may_stand_in(jobs[rank], before[rank], waits[rank]) }
+    prove every later in first..last + 1 {
+      every earlier in first..later { goes_before(jobs[earlier], jobs[later]) }
+    }
+
     first = last + 1
   }
 }
@@ -146,4 +224,70 @@ pub spec fn goes_before(a: Job, b: Job) -> Bool {
   if a.deadline == b.deadline { return a.position < b.position }
   first = a.deadline else return true
   b.deadline is some(second) and first < second
+}
+
+pub spec fn are_in_order(jobs: [Job]) -> Bool {
+  every later in 0..jobs.size {
+    every earlier in 0..later { goes_before(jobs[earlier], jobs[later]) }
+  }
+}
+
+pub spec fn never_fall(waits: [Int]) -> Bool {
+  every later in 0..waits.size {
+    every earlier in 0..later { waits[earlier] <= waits[later] }
+  }
+}
+
+// `queue` has the jobs in order, which decides the waits, and `listed` has them as they're signed.
+pub spec fn is_timetable(listed: [Job], queue: [Job], waits: [Int], limit: Limit) -> Bool {
+  are_in_order(queue) and is_paced(queue, waits, limit) and is_shared_out(listed, queue, waits)
+}
+
+// With the jobs in the order of `queue`, each would have its wait, and leave room for the rest.
+pub spec fn is_paced(queue: [Job], waits: [Int], limit: Limit) -> Bool {
+  queue.size == waits.size and every rank, job in queue {
+    waits[rank] < 1 << 31
+      and leaves_room(waits, rank, limit)
+      and has_its_time(waits, rank, job.deadline, limit)
+  }
+}
+
+// `listed` has the jobs of `queue`, each moved to the rank of the wait that it's given.
+pub spec fn is_shared_out(listed: [Job], queue: [Job], waits: [Int]) -> Bool {
+  listed.size == waits.size
+    and queue.size == waits.size
+    and is_permutation(listed, queue)
+    and (every rank, job in listed { may_stand_in(job, queue[rank], waits[rank]) })
+    and is_listed(listed, waits, listed.size)
+}
+
+// The oldest go first, and each minute's jobs are in order, but for on-time ones from `unsorted`
+// on.
+pub spec fn is_listed(jobs: [Job], waits: [Int], unsorted: Int) -> Bool {
+  jobs.size == waits.size and every later in 0..jobs.size {
+    every earlier in 0..later {
+      if waits[earlier] != waits[later] {
+        is_fair(jobs[earlier], jobs[later], waits[later])
+      } else if earlier >= unsorted and is_on_time(jobs[earlier], waits[earlier]) {
+        is_on_time(jobs[later], waits[later])
+      } else {
+        goes_before(jobs[earlier], jobs[later])
+      }
+    }
+  }
+}
+
+pub spec fn is_on_time(job: Job, wait: Int) -> Bool { job.deadline is some(due) and wait <= due }
+
+// A wait that was on time for its `holder` goes to a job that it's on time for. Any other is kept.
+pub spec fn may_stand_in(job: Job, holder: Job, wait: Int) -> Bool {
+  if is_on_time(holder, wait) { is_on_time(job, wait) } else { job == holder }
+}
+
+// A job is only signed before another if it couldn't wait as long, or if it's no newer. Of two that
+// are the same age, the one that's first in order counts as the older.
+pub spec fn is_fair(earlier: Job, later: Job, wait: Int) -> Bool {
+  not is_on_time(earlier, wait)
+    or earlier.age > later.age
+    or (earlier.age == later.age and not goes_before(later, earlier))
 }

@@ -3,9 +3,9 @@
 must be proved
 
 import ./jitter
-import ./pacing
+import ./pacing { Job, Limit }
 import ./sigwindow {
-  Planner, RecordSet, Schedule, Serial, Signature, Window, elapsed, is_ahead, record_seed,
+  Planner, RecordSet, Schedule, Serial, Signature, Window, elapsed, job_for, jobs_of, record_seed,
   refresh_in, waits_of,
 }
 
@@ -236,6 +236,68 @@ pub fn is_late_only_if_busy(request: Request, rank: Size) -> Bool {
   signing.mark == :on_time or wait == rank / request.limit * 60
 }
 
+// Ages change no mark. A signing is on time exactly if its turn is, counting those that are ahead
+// of it by refresh time, and any other is made in that turn.
+pub proof fn is_marked_by_its_turn(request: Request, rank: Size) {
+  claim if request.schedule() returns schedule and schedule.signings.get(rank) is some(signing) {
+    now = Serial.at(request.now)
+    listed = jobs_of(schedule.signings, request.planner.policy, now, request.zone)
+    turn = listed.count(job => pacing.goes_before(job, listed[rank])) / request.limit * 60
+    if pacing.is_on_time(listed[rank], turn) {
+      signing.mark == :on_time
+    } else {
+      signing.mark != :on_time and elapsed(now, signing.time) == turn
+    }
+  }
+
+  if request.schedule() returns schedule and schedule.signings.get(rank) is some(signing) {
+    now = Serial.at(request.now)
+    listed = jobs_of(schedule.signings, request.planner.policy, now, request.zone)
+    waits = waits_of(schedule.signings, now)
+    prove every queue: List<Job> {
+      if pacing.is_timetable(listed, queue, waits, request.limit) {
+        keeps_its_turn(listed, waits, request.limit, rank)
+      }
+    } by {
+      goes_by_its_turn(listed, queue, waits, request.limit, rank)
+    }
+
+    prove keeps_its_turn(listed, waits, request.limit, rank)
+    prove (signing.mark == :on_time) == pacing.is_on_time(listed[rank], waits[rank])
+  }
+}
+
+spec fn keeps_its_turn(listed: [Job], waits: [Int], limit: Limit, rank: Int) -> Bool {
+  require 0 <= rank < listed.size and listed.size == waits.size
+
+  job = listed[rank]
+  turn = pacing.turn(listed.count(other => pacing.goes_before(other, job)), limit)
+  if pacing.is_on_time(job, turn) {
+    pacing.is_on_time(job, waits[rank])
+  } else {
+    waits[rank] == turn
+  }
+}
+
+proof fn goes_by_its_turn(listed: [Job], queue: [Job], waits: [Int], limit: Limit, rank: Int) {
+  require pacing.is_timetable(listed, queue, waits, limit) and 0 <= rank < listed.size
+
+  claim keeps_its_turn(listed, waits, limit, rank)
+
+  job = listed[rank]
+  prove queue.has(job)
+  prove queue.all_distinct(each => each)
+  permutation_distinct(listed, queue, each => each)
+  if queue.find(job) is some(at) {
+    prove queue[..at].count(other => pacing.goes_before(other, job)) == at
+    prove queue[at..].count(other => pacing.goes_before(other, job)) == 0
+    prove queue.count(other => pacing.goes_before(other, job)) == at
+    prove listed.count(other => pacing.goes_before(other, job)) == at
+    prove pacing.may_stand_in(listed[at], queue[at], waits[at])
+    prove pacing.may_stand_in(job, queue[rank], waits[rank])
+  }
+}
+
 // No signature is replaced in an earlier minute than an older one, if both are on time and would
 // still be with their times swapped. So a fresh signature never takes the minute that an old one
 // needs.
@@ -257,6 +319,17 @@ pub fn replaces_the_oldest_first(request: Request, ranks: [Size; 2]) -> Bool {
 
   first_age = replaced_first.inception.seconds_until(Serial.at(request.now)) else return false
   second_age = replaced_second.inception.seconds_until(Serial.at(request.now)) else return false
+  spec now = Serial.at(request.now)
+  spec listed = jobs_of(schedule.signings, policy, now, request.zone)
+  spec waits = waits_of(schedule.signings, now)
+  prove waits[ranks[0]] == elapsed(now, first.time) and waits[ranks[1]] == elapsed(now, second.time)
+  prove waits[ranks[0]] < 1 << 31 and waits[ranks[1]] < 1 << 31
+  prove waits[ranks[0]] < waits[ranks[1]]
+  prove pacing.never_fall(waits)
+  prove ranks[0] < ranks[1]
+  prove pacing.is_fair(listed[ranks[0]], listed[ranks[1]], waits[ranks[1]])
+  prove listed[ranks[0]].age == first_age and listed[ranks[1]].age == second_age
+  prove pacing.is_on_time(listed[ranks[0]], waits[ranks[1]])
   first_age >= second_age
 }
 
@@ -298,7 +371,7 @@ pub proof fn keeps_to_the_limit(request: Request, time: Serial) {
   }
 }
 
-proof fn fills_no_minute_over(waits: [Int], limit: pacing.Limit, wait: Int) {
+proof fn fills_no_minute_over(waits: [Int], limit: Limit, wait: Int) {
   require every rank in 0..waits.size { pacing.leaves_room(waits, rank, limit) }
 
   claim waits.count(each => each == wait) <= limit
@@ -330,29 +403,29 @@ pub proof fn ignores_the_wrap(a: Request, b: Request) {
   }
 
   if a.schedule() returns first and b.schedule() returns second {
-    refresh_times = a.zone.map(records => refresh_in(records, a.planner.policy, Serial.at(a.now)))
-    prove every at, records in b.zone {
-      refresh_in(records, b.planner.policy, Serial.at(b.now)) == refresh_times[at]
+    policy = a.planner.policy
+    prove every at in 0..a.zone.size {
+      job_for(at, policy, Serial.at(a.now), a.zone) == job_for(at, policy, Serial.at(b.now), b.zone)
     }
 
-    order = first.signings.map(signing => signing.position)
-    moved_order = second.signings.map(signing => signing.position)
-    prove every at in order { moved_order.has(at) } by { is_signed_if_accepted(b, at) }
-    prove every at in moved_order { order.has(at) } by { is_signed_if_accepted(a, at) }
-    same_members_sorted(
-      order,
-      moved_order,
-      (x, y) => is_ahead(refresh_times.get(x) else none, x, refresh_times.get(y) else none, y),
-    )
+    listed = jobs_of(first.signings, policy, Serial.at(a.now), a.zone)
+    moved = jobs_of(second.signings, policy, Serial.at(b.now), b.zone)
+    waits = waits_of(first.signings, Serial.at(a.now))
+    moved_waits = waits_of(second.signings, Serial.at(b.now))
+    prove every job in listed { moved.has(job) } by { is_signed_if_accepted(b, job.position) }
+    prove every job in moved { listed.has(job) } by { is_signed_if_accepted(a, job.position) }
+    prove every queue: List<Job> {
+      every moved_queue: List<Job> {
+        if pacing.is_timetable(listed, queue, waits, a.limit)
+            and pacing.is_timetable(moved, moved_queue, moved_waits, a.limit) {
+          listed == moved and waits == moved_waits
+        }
+      }
+    } by {
+      has_one_timetable(listed, moved, queue, moved_queue, waits, moved_waits, a.limit)
+    }
 
-    deadlines = order.map(at => refresh_times.get(at) else none)
-    has_one_pace(
-      waits_of(first.signings, Serial.at(a.now)),
-      waits_of(second.signings, Serial.at(b.now)),
-      deadlines,
-      a.limit,
-      0,
-    )
+    prove listed == moved and waits == moved_waits
   }
 }
 
@@ -380,7 +453,7 @@ proof fn is_signed_if_accepted(request: Request, position: Size) {
 }
 
 // The rules for times leave no choice.
-proof fn has_one_pace(a: [Int], b: [Int], deadlines: [Int?], limit: pacing.Limit, from: Int) {
+proof fn has_one_pace(a: [Int], b: [Int], deadlines: [Int?], limit: Limit, from: Int) {
   require a.size == deadlines.size and b.size == deadlines.size and 0 <= from <= a.size
   require every rank, deadline in deadlines {
     pacing.leaves_room(a, rank, limit)
@@ -394,4 +467,88 @@ proof fn has_one_pace(a: [Int], b: [Int], deadlines: [Int?], limit: pacing.Limit
   claim every rank in from..a.size { a[rank] == b[rank] }
 
   if from < a.size { has_one_pace(a, b, deadlines, limit, from + 1) }
+}
+
+// The rules leave no choice of who's signed when.
+proof fn has_one_timetable(
+  a: [Job],
+  b: [Job],
+  a_queue: [Job],
+  b_queue: [Job],
+  a_waits: [Int],
+  b_waits: [Int],
+  limit: Limit,
+) {
+  require pacing.is_timetable(a, a_queue, a_waits, limit)
+  require pacing.is_timetable(b, b_queue, b_waits, limit)
+  require (every job in a { b.has(job) }) and every job in b { a.has(job) }
+
+  claim a == b and a_waits == b_waits
+
+  prove every job in a_queue { b_queue.has(job) }
+  prove every job in b_queue { a_queue.has(job) }
+
+  same_members_sorted(a_queue, b_queue, pacing.goes_before)
+  has_one_pace(a_waits, b_waits, a_queue.map(job => job.deadline), limit, 0)
+  prove a_waits == b_waits
+  prove pacing.never_fall(a_waits)
+  prove a_queue.all_distinct(job => job)
+  permutation_distinct(a, a_queue, job => job)
+  permutation_distinct(b, a_queue, job => job)
+  has_one_listing(a, b, a_queue, a_waits, 0)
+}
+
+spec fn are_rivals(a: [Job], b: [Job], queue: [Job], waits: [Int]) -> Bool {
+  pacing.never_fall(waits)
+    and pacing.is_shared_out(a, queue, waits)
+    and pacing.is_shared_out(b, queue, waits)
+    and a.all_distinct(job => job)
+    and b.all_distinct(job => job)
+    and (every job in a { b.has(job) })
+    and every job in b { a.has(job) }
+}
+
+proof fn has_one_listing(a: [Job], b: [Job], queue: [Job], waits: [Int], from: Int) {
+  require are_rivals(a, b, queue, waits) and 0 <= from <= a.size
+  decreases a.size - from
+
+  claim every rank in from..a.size { a[rank] == b[rank] }
+
+  if from < a.size {
+    has_one_listing(a, b, queue, waits, from + 1)
+    keeps_its_minute(a, b, queue, waits, from)
+    keeps_its_minute(b, a, queue, waits, from)
+  }
+}
+
+// If two listings agree after `rank`, the job that one has there is in the same minute of the
+// other.
+proof fn keeps_its_minute(a: [Job], b: [Job], queue: [Job], waits: [Int], rank: Int) {
+  require are_rivals(a, b, queue, waits) and 0 <= rank < a.size
+  require every later in rank + 1..a.size { a[later] == b[later] }
+
+  claim any at in 0..rank + 1 { b[at] == a[rank] and waits[at] == waits[rank] }
+
+  if b.find(a[rank]) is some(at)
+      and waits[at] < waits[rank]
+      and waits.find_where(wait => wait == waits[rank]) is some(first) {
+    prove at < first <= rank
+    prove every i in first..rank + 1 { waits[i] == waits[rank] }
+    prove every i in 0..first { waits[i] < waits[rank] }
+    prove pacing.is_on_time(a[rank], waits[rank])
+    prove every i in first..rank + 1 { a[first..rank + 1].has(b[i]) } by {
+      if a.find(b[i]) is some(j) {
+        prove j <= rank
+        prove j >= first or pacing.is_on_time(b[i], waits[rank])
+        prove j >= first or pacing.is_fair(a[j], a[rank], waits[rank])
+        prove pacing.is_fair(b[at], b[i], waits[rank])
+        prove j >= first
+        prove a[first..rank + 1][j - first] == b[i]
+      }
+    }
+
+    pigeonhole(b[first..rank + 1], job => job, a[first..rank + 1])
+    prove a[first..rank + 1][rank - first] == a[rank]
+    prove b[first..rank + 1].has(a[rank])
+  }
 }

@@ -59,8 +59,13 @@ pub fn Planner.schedule(
     every signing in result.signings { is_planned(signing, @policy, zone_seed, record_sets) }
   }
 
-  claim if succeeds { are_in_order(result.signings, @policy, now, record_sets) }
-  claim if succeeds { are_paced(result.signings, @policy, now, limit, record_sets) }
+  claim if succeeds {
+    listed = jobs_of(result.signings, @policy, now, record_sets)
+    limit > 0 and any queue: List<Job> {
+      pacing.is_timetable(listed, queue, waits_of(result.signings, now), limit)
+    }
+  }
+
   claim if succeeds {
     every signing in result.signings { is_marked(signing, @policy, now, record_sets) }
   }
@@ -93,7 +98,14 @@ pub fn Planner.schedule(
   }
 
   waits = pacing.waits(jobs, limit)
+  spec queue = jobs
+  prove pacing.never_fall(waits)
   pacing.share_out(edit jobs, waits)
+  prove pacing.is_timetable(jobs, queue, waits, limit)
+  prove every job in jobs { is_job_for(job, @policy, now, record_sets) }
+  prove every at in 0..record_sets.size {
+    jobs.count(job => job.position == at) == queue.count(job => job.position == at)
+  }
 
   var signings = List<Signing>()
   for rank, job in jobs {
@@ -118,9 +130,7 @@ pub fn Planner.schedule(
   }
 
   prove waits_of(signings, now) == waits
-  prove every rank, signing in signings {
-    replaced_refresh(signing, @policy, now, record_sets) == jobs[rank].deadline
-  }
+  prove jobs_of(signings, @policy, now, record_sets) == jobs
 
   Schedule { signings, refusals }
 }
@@ -128,6 +138,8 @@ pub fn Planner.schedule(
 // Judges the present signature by today's policy and time-to-live, whatever it was planned with.
 fn Planner.job(self, now: Serial, position: Size, records: RecordSet) -> Job {
   require records.ttl <= @max_ttl()
+
+  claim result.deadline == refresh_in(records, @policy, now)
 
   if records.signature is some(present)
       and present.usable_for(now, @policy.skew) is some(left)
@@ -158,10 +170,19 @@ internal spec fn refresh_in(records: RecordSet, policy: Policy, now: Serial) -> 
   if is_usable { left - policy.skew - records.ttl - policy.grace } else { none }
 }
 
+internal spec fn job_for(position: Size, policy: Policy, now: Serial, zone: [RecordSet]) -> Job {
+  unsigned = Job { position, deadline: none, age: 0 }
+  records = zone.get(position) else return unsigned
+  present = records.signature else return unsigned
+  refresh = refresh_in(records, policy, now) else return unsigned
+  Job { position, deadline: Deadline.of(refresh), age: elapsed(present.inception, now) }
+}
+
 spec fn is_job_for(job: Job, policy: Policy, now: Serial, zone: [RecordSet]) -> Bool {
   job.position < zone.size
     and has_room(policy, zone[job.position].ttl)
     and job.deadline == refresh_in(zone[job.position], policy, now)
+    and job == job_for(job.position, policy, now, zone)
 }
 
 spec fn has_each_once(schedule: Schedule, size: Int) -> Bool {
@@ -200,36 +221,13 @@ spec fn replaced_refresh(signing: Signing, policy: Policy, now: Serial, zone: [R
   refresh_in(try zone.get(signing.position), policy, now)
 }
 
-spec fn are_in_order(signings: [Signing], policy: Policy, now: Serial, zone: [RecordSet]) -> Bool {
-  every rank, later in signings {
-    every earlier in signings[..rank] {
-      first = replaced_refresh(earlier, policy, now, zone)
-      second = replaced_refresh(later, policy, now, zone)
-      is_ahead(first, earlier.position, second, later.position)
-    }
-  }
-}
-
-// The unsigned go first, and the rest by refresh time. Ties go by position.
-internal spec fn is_ahead(refresh: Int?, position: Int, other_refresh: Int?, other: Int) -> Bool {
-  if refresh == other_refresh { return position < other }
-  first = refresh else return true
-  other_refresh is some(second) and first < second
-}
-
-spec fn are_paced(
+internal spec fn jobs_of(
   signings: [Signing],
   policy: Policy,
   now: Serial,
-  limit: u32,
   zone: [RecordSet],
-) -> Bool {
-  waits = waits_of(signings, now)
-  limit > 0 and every rank, signing in signings {
-    waits[rank] < 1 << 31
-      and pacing.leaves_room(waits, rank, limit)
-      and pacing.has_its_time(waits, rank, replaced_refresh(signing, policy, now, zone), limit)
-  }
+) -> [Job] {
+  signings.map(signing => job_for(signing.position, policy, now, zone))
 }
 
 spec fn is_marked(signing: Signing, policy: Policy, now: Serial, zone: [RecordSet]) -> Bool {
