@@ -2,7 +2,9 @@
 // their windows. The worked examples are the owner's.
 
 import random
-import sigwindow { Planner, Policy, RecordSet, Serial, Signature, Signing, Window, record_seed }
+import sigwindow {
+  Mark, Planner, Policy, RecordSet, Serial, Signature, Signing, Window, record_seed,
+}
 
 const hour = 3_600
 const day = 24 * hour
@@ -78,4 +80,70 @@ test "a few long times-to-live put no signature at risk" (seed: u64, start: Seri
     Signer.new(Policy { ..small, max_jitter: each(0, 300) }, u32(limit), start, ttls).run(11_000)
   expect made.all(signing => signing.mark is :on_time | :late)
   expect Set.of(made.map(signing => signing.position)).size == ttls.size
+}
+
+type Key = old_key | next_key
+type Advice = change_when_due | change_unless_extended
+
+// Gives each record set its plan at the start with a cut-off.
+fn Signer.cut_short(self, cut_off: Serial) -> Signer {
+  var zone = copy @zone
+  for edit records in zone {
+    seed = record_seed(zone_seed, records.owner, records.record_type)
+    records.signature = signature_of(@planner.plan_until(@start, records.ttl, seed, cut_off))
+  }
+
+  Signer { ..self, zone }
+}
+
+// Runs as `run` does, but retires its key as README.md says.
+fn Signer.retire(self, cut_off: Serial, seconds: Int, advice: Advice) -> List<(Signing, Key)> {
+  var zone = copy @zone, made = List<(Signing, Key)>()
+  for wait in 0..=seconds by 60 {
+    now = @start.plus(wait)
+    for signing in @planner.schedule(now, zone_seed, @limit, zone).signings {
+      if signing.time != now { break }
+      edit records = zone[signing.position]
+      present = records.signature else panic("every record set starts signed")
+      seed = record_seed(zone_seed, records.owner, records.record_type)
+      short: Window? = @planner.plan_until(now, records.ttl, seed, cut_off) catch _ { none }
+      if short is some(window)
+          and (advice == :change_when_due or present.expiry.is_before(window.expiry)) {
+        records.signature = signature_of(window)
+        made.push((Signing { ..signing, window }, :old_key))
+      } else {
+        records.signature = signature_of(signing.window)
+        made.push((signing, :next_key))
+      }
+    }
+  }
+
+  made
+}
+
+// Returns the position, time, mark and key of each signing, in a zone of 15 that retires its key.
+fn retirement(cut_off: u32, advice: Advice) -> List<(Int, Int, Mark, Key)> {
+  signer = Signer.new(small, 1, at(1_000_000), repeated(15, 300)).cut_short(at(cut_off))
+  signer.retire(at(cut_off), 11_000, advice)
+    .map(((signing, key)) => (Int(signing.position), Int(signing.time.value), signing.mark, key))
+}
+
+// All 15 are on time, one a minute from `start`, and the first `kept` have the old key.
+fn one_a_minute(start: Int, kept: Int = 0) -> List<(Int, Int, Mark, Key)> {
+  List.filled_by(15, position => {
+    key: Key = if position < kept { :old_key } else { :next_key }
+    (Int(position), start + 60 * position, Mark.on_time, key)
+  })
+}
+
+test "retiring a key whose signatures were cut short" {
+  expect retirement(1_005_000, :change_when_due) == one_a_minute(1_003_540)
+}
+
+test "retiring a key a second after its signatures expire" {
+  expect retirement(1_010_001, :change_unless_extended) == one_a_minute(1_008_520)
+}
+
+test "changing key part way" {
+  expect retirement(1_019_000, :change_unless_extended) == one_a_minute(1_008_520, kept: 9)
 }
