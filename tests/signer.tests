@@ -147,3 +147,21 @@ test "retiring a key a second after its signatures expire" {
 test "changing key part way" {
   expect retirement(1_019_000, :change_unless_extended) == one_a_minute(1_008_520, kept: 9)
 }
+
+test "retiring a key makes no signing later, and nothing outlasts it" (seed: u64, start: Serial) {
+  var rng = random.new(seed), ttls = List<u32>()
+  for _ in 0..1 + rng.below(40) { ttls.push(u32(rng.below(3) * 900)) }
+
+  left = 3_000 + rng.below(20_000)
+  cut_off = start.plus(left)
+  policy = Policy { ..small, max_jitter: each(0, 300) }
+  signer = Signer.new(policy, u32(1 + rng.below(2)), start, ttls).cut_short(cut_off)
+  made = signer.retire(cut_off, 24_000, each(:change_when_due, :change_unless_extended))
+  expect made.map(((signing, _)) => (signing.position, signing.time, signing.mark))
+    == signer.run(24_000).map(signing => (signing.position, signing.time, signing.mark))
+
+  for (signing, key) in made {
+    expiry = start.seconds_until(signing.window.expiry) else panic("it expires before the start")
+    expect key == :next_key or expiry <= left
+  }
+}
