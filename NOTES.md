@@ -1,8 +1,7 @@
 # Notes
 
 ## Open questions
-- **Should a cut-off that's too near be refused?** The ticket cuts short any plan that runs past the cut-off. But if that's no more than `skew + ttl + grace` plus the seed's jitter away, the refresh time wouldn't be after the time of signing, which breaks rule 5. Moving the refresh later breaks rule 2, and shrinking the jitter breaks rules 3 and 4. So just those plans are refused, as `too_near`, and need the next key. In the ticket's cases, that's a cut-off from 1,000,001 to 1,000,600.
-- **Is it right that a plan that's cut short ends its own jitter before the cut-off?** The ticket says "by the cut-off", and its cases that are cut short have no jitter. If they all ended at the cut-off, a zone's plans would come due in the same second, which breaks rule 4. The cost is that a signature ends up to `max_jitter` sooner than it had to.
+None.
 
 ## Rules that must always hold
 1. A resolver whose clock is slow by up to the skew margin accepts my new signature at once: inception is never later than the time of signing minus the margin.
@@ -17,6 +16,7 @@
 10. A cut-off never changes a plan that would have expired by then anyway.
 11. No signature is replaced in an earlier minute than an older one, if both are on time and would still be with their times swapped, on either side of the counter's wrap.
 12. Choosing the oldest changes no record set's mark, and no minute's number of signings.
+13. Retiring a key as README.md says makes no signing later, and no new signature by that key outlasts the cut-off.
 
 ## Other rules
 - A signature is valid in the very second of its inception and of its expiry.

@@ -37,7 +37,7 @@ All lengths of time are in seconds.
 |-|-|
 | `Planner.new(policy)` | Checks a policy. It fails with a `PolicyError` unless `validity + skew` is under 2^31 and `validity` is more than `max_jitter + skew + grace`. |
 | `planner.plan(now, ttl, seed)` | Returns a `Window` with the three times. It fails with `TtlTooLong` if, at the greatest jitter, the refresh time wouldn't be after now. |
-| `planner.plan_until(now, ttl, seed, cut_off)` | Plans a signature that ends by its key's retirement. See [Rolling keys](#rolling-keys). |
+| `planner.plan_until(now, ttl, seed, cut_off)` | Plans a signature that ends by its key's retirement, for a signer that doesn't use schedules. See [Rolling keys](#rolling-keys). |
 | `planner.max_ttl()` | Returns the longest time-to-live that `plan` accepts. Stay well under it, since a record at the limit can be due again one second after every signing. |
 | `record_seed(zone_seed, owner, record_type)` | Returns a record set's own seed. A row number works as a seed too. |
 | `plan.is_due(now)` | Says whether to sign again. |
@@ -106,8 +106,56 @@ demo/restart.stet shows every mark, with its window. Run it with `stet run demo/
 Only each record set's next signing is scheduled, so ask again as you go, with the new signatures. A schedule doesn't know what you've just signed, so give a `now` that's at least a minute after your last signing, or you could go over the limit. It's best to move `now` on by whole minutes, since other steps shift the minutes, and can make a signing late that was on time.
 
 ## Rolling keys
-### Retiring a key on a set date
-`planner.plan_until(now, ttl, seed, cut_off)` plans as `plan` does, but ends the signature by `cut_off`, the last second in which it may be valid.
+A key's cut-off is the last second in which its signatures may be valid. How to keep to it depends on whether your signer goes by schedules or by single plans. Either way:
+- **Start at least `validity` before the cut-off,** since signatures that you've already made aren't shortened.
+- **A resolver goes by its own clock,** so one that's slow accepts a signature for that much longer. If that matters, use a cut-off that's `skew` earlier.
+
+### Retiring a key, if you go by schedules
+**Always use the schedule's window. Use the old key if that window expires at or before the cut-off, and otherwise the next key.** Schedules take no cut-off.
+
+```stet
+import dns/sigwindow { Planner, Policy, RecordSet, Serial, Signature }
+
+const hour = 3_600
+const day = 24 * hour
+const zone_seed = 2027
+
+fn main() {
+  policy = Policy { validity: 14 * day, max_jitter: 12 * hour, skew: hour, grace: 3 * day }
+  planner = Planner.new(policy)
+  cut_off = Serial { value: 1_802_592_000 }
+  var zone = [RecordSet { owner: "www.example.".bytes, record_type: 1, ttl: 300 }]
+
+  // This runs through the last 30 days. A real signer waits for each minute to come.
+  for elapsed in 0..30 * day by 60 {
+    now = cut_off.minus(30 * day).plus(elapsed)
+    for signing in planner.schedule(now, zone_seed, limit: 30, record_sets: zone).signings {
+      if signing.time != now { break }
+
+      window = signing.window
+      key = if window.expiry.is_at_or_before(cut_off) { "old" } else { "next" }
+      Console.print("day {elapsed / day}: sign until {window.expiry.value} with the {key} key")
+
+      signature = Signature { inception: window.inception, expiry: window.expiry }
+      zone[signing.position].signature = signature
+    }
+  }
+}
+```
+
+It prints:
+
+```text
+day 0: sign until 1801188042 with the old key
+day 10: sign until 1802112942 with the old key
+day 21: sign until 1803037842 with the next key
+```
+
+- **Have the next key ready `validity` before the cut-off,** which is 14 days here. For `max_jitter` after that, a signing may get either key, and from then on they all get the next one.
+- **Don't swap a schedule's window for `plan_until`'s.** A schedule counts on each signing getting a full window. Shorter ones come due again together, and can expire while they wait.
+
+### Retiring a key, if you go by single plans
+`planner.plan_until(now, ttl, seed, cut_off)` plans as `plan` does, but ends the signature by the cut-off. It's for a signer that signs again when a plan `is_due`.
 
 ```stet
 import dns/sigwindow { Planner, Policy, Serial, record_seed }
@@ -156,10 +204,7 @@ The call has no opt-out, and fails with the first of these that applies.
 | `TtlTooLong` | `plan` refuses the time-to-live. |
 | `CutOffError.too_near` | The plan is cut short, and its refresh time wouldn't be after now. |
 
-- **Have the next key ready `max_jitter + skew + ttl + grace` before the cut-off.** From then on, record sets start to be refused as `too_near`, each at its own time. A signature that was cut short can't be extended, so replace it with the next key's when it's due.
-- **Schedules take no cut-off.** Call `plan_until` at each signing's time, with the record set's `record_seed`, and use its window in place of the schedule's. Read [Where the proofs stop](#where-the-proofs-stop) first, since doing only that can let signatures expire.
-- **A resolver goes by its own clock,** so one that's slow accepts a signature for that much longer. If that matters, give a cut-off that's `skew` earlier.
-- **Signatures that you've already made aren't shortened,** so start to use the call at least `validity` before the cut-off.
+**Have the next key ready `max_jitter + skew + ttl + grace` before the cut-off.** From then on, record sets start to be refused as `too_near`, each at its own time. A signature that was cut short can't be extended, so replace it with the next key's when it's due.
 
 ### Signatures that are shorter than their time-to-live
 `planner.plan_despite_ttl(now, ttl, seed)` returns the same plan as `plan` if there is one. Where `plan` would refuse, it leaves the time-to-live out of the refresh time, so **a cached answer may outlive its signature**. To ban it, add this block to your package.stet. No program in the project that calls it will then build.
@@ -199,6 +244,10 @@ Of `schedule`, for every list and limit, and with any amount of jitter:
 - If a signing is marked `on_time` or `late`, the present signature lasts long enough. An answer that's served with it, from now until that signing, is valid for all of its time-to-live, if the resolver's clock is within the skew margin.
 - Moving now and every present signature round the counter by the same amount changes no order, mark or wait.
 
+Of the rule that a scheduled signer retires its key by, for every cut-off that's less than 2^31 seconds (68 years) from the window's expiry:
+- A resolver rejects a new signature by the old key once its own clock is past the cut-off, until the counter comes round to the inception again.
+- A signing that's `validity` or more before the cut-off gets the old key. One that's less than `validity - max_jitter` before it, or after it, gets the next key.
+
 Of the rest:
 - `plan_despite_ttl` changes no plan that `plan` would make. Otherwise it leaves exactly skew plus grace between refresh and expiry.
 - `Planner.new` refuses exactly the policies that break its two rules, with an error for a rule that was broken, and keeps any other unchanged.
@@ -210,7 +259,6 @@ Of the rest:
 ### Where the proofs stop
 - They end at the `Window` or `Schedule` that's returned. It's up to you to pass the right time and the time-to-live that you really serve, to put the times in the signature unchanged, and to replace it within the grace period.
 - A schedule's limit and marks are for that one schedule. It's up to you to sign at the times that it gives, and to ask again before the new signatures come due.
-- **Using `schedule` and `plan_until` together is neither proved nor tested, and can let signatures expire.** A schedule may ask you to replace a signature that was cut short before it's due. `plan_until` then gives it the same expiry, so the next schedule asks for it again, while the others wait. Use the next key whenever `plan_until` gives no later an expiry than the present signature's.
 - A window doesn't know what has changed since it was planned. If you raise `skew` or `grace`, or set the signer's clock back, sign again without waiting for `is_due`.
 - They take std's own claims as given, including that its SipHash follows the definition.
 - They don't say that a hash spreads its inputs. Signatures also come due together if you give them one seed, or set `max_jitter` to almost nothing.
@@ -222,6 +270,7 @@ The argument of `plus` or `minus` has to be from 0 to 2^31 - 1. Where the compil
 - That jitter spreads thousands of signatures evenly: by `plan` with row numbers, short names and long ones as seeds, and by the opt-out with row numbers, for bounds from ten minutes to 63 years.
 - That plans which are cut short spread evenly too, and that no minute is crowded when only some of them are.
 - That a signer that goes by `is_due` and retires its key is told to stop in time, for one small policy.
+- That a scheduled signer that retires its key by the rule above signs at the same times as one that doesn't, for small zones.
 - That `record_seed` tells records apart, and that it and jitter give the numbers that another SipHash does.
 - That a million record sets are scheduled in seconds, with their times falling in seven different ways. It has taken under a second.
 - That a signer that asks again every minute stays on time, for one small zone with no cut-off.

@@ -357,6 +357,32 @@ pub fn is_accepted_until_replaced(request: Request, rank: Size, answer: Answer) 
     or (present.inception.is_at_or_before(clock) and clock.is_at_or_before(present.expiry))
 }
 
+// A scheduled signer uses its old key if the window expires at or before the cut-off. No such
+// signature is valid after the cut-off, until the counter comes round to its inception again. The
+// next key isn't needed until `validity` before the cut-off, and takes over within `max_jitter`.
+pub fn retires_its_key(request: Request, rank: Size, cut_off: Moment, clock: Moment) -> Bool {
+  require cut_off.seconds() < clock.seconds()
+
+  claim result
+
+  schedule = request.schedule() catch _ { return true }
+  signing = schedule.signings.get(rank) else return true
+  wait = Serial.at(request.now).seconds_until(signing.time) else return false
+  lifetime = signing.time.seconds_until(signing.window.expiry) else return false
+  signed = request.now.seconds() + wait
+
+  // They have no order.
+  if (cut_off.seconds() - signed - lifetime).abs() >= 1 << 31 { return true }
+
+  policy = request.planner.policy
+  left = cut_off.seconds() - signed
+  if not signing.window.expiry.is_at_or_before(Serial.at(cut_off)) { return left < policy.validity }
+
+  has_come_round = clock.seconds() - signed >= (1 << 32) - Int(policy.skew)
+  left >= Int(policy.validity) - policy.max_jitter
+    and (has_come_round or not signing.window.is_valid_at(Serial.at(clock)))
+}
+
 // The signer is never given more than its limit at once. Other signings are whole minutes away.
 pub proof fn keeps_to_the_limit(request: Request, time: Serial) {
   claim if request.schedule() returns schedule {

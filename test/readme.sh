@@ -27,17 +27,13 @@ expiry=$(sed -n 's/^sign from [0-9]* to //p' printed)
 refresh=$(sed -n 's/^sign again at //p' printed)
 test $(((expiry - refresh) & 0xffffffff)) = $((3600 + 300 + 3 * 86400))
 
-# The restart runs under the ban too, and prints what the README shows.
-block stet 2 > src/main.stet
-stet build src/main.stet --dev -o program
-./program > printed
-block text 1 | diff - printed
-
-# So does the key's retirement, which needs no opt-out.
-block stet 3 > src/main.stet
-stet build src/main.stet --dev -o program
-./program > printed
-block text 2 | diff - printed
+# The restart and both ways to retire a key run under the ban too, and print what the README shows.
+for example in 2 3 4; do
+  block stet $example > src/main.stet
+  stet build src/main.stet --dev -o program
+  ./program > printed
+  block text $((example - 1)) | diff - printed
+done
 
 # Writes the file $1, whose way in calls the method $2, and builds it as a command or a C library.
 build() {

@@ -83,7 +83,6 @@ test "a few long times-to-live put no signature at risk" (seed: u64, start: Seri
 }
 
 type Key = old_key | next_key
-type Advice = change_when_due | change_unless_extended
 
 // Gives each record set its plan at the start with a cut-off.
 fn Signer.cut_short(self, cut_off: Serial) -> Signer {
@@ -97,34 +96,30 @@ fn Signer.cut_short(self, cut_off: Serial) -> Signer {
 }
 
 // Runs as `run` does, but retires its key as README.md says.
-fn Signer.retire(self, cut_off: Serial, seconds: Int, advice: Advice) -> List<(Signing, Key)> {
+fn Signer.retire(self, cut_off: Serial, seconds: Int) -> List<(Signing, Key)> {
   var zone = copy @zone, made = List<(Signing, Key)>()
   for wait in 0..=seconds by 60 {
     now = @start.plus(wait)
     for signing in @planner.schedule(now, zone_seed, @limit, zone).signings {
       if signing.time != now { break }
-      edit records = zone[signing.position]
-      present = records.signature else panic("every record set starts signed")
-      seed = record_seed(zone_seed, records.owner, records.record_type)
-      short: Window? = @planner.plan_until(now, records.ttl, seed, cut_off) catch _ { none }
-      if short is some(window)
-          and (advice == :change_when_due or present.expiry.is_before(window.expiry)) {
-        records.signature = signature_of(window)
-        made.push((Signing { ..signing, window }, :old_key))
-      } else {
-        records.signature = signature_of(signing.window)
-        made.push((signing, :next_key))
-      }
+      key: Key = if signing.window.expiry.is_at_or_before(cut_off) { :old_key } else { :next_key }
+      zone[signing.position].signature = signature_of(signing.window)
+      made.push((signing, key))
     }
   }
 
   made
 }
 
-// Returns the position, time, mark and key of each signing, in a zone of 15 that retires its key.
-fn retirement(cut_off: u32, advice: Advice) -> List<(Int, Int, Mark, Key)> {
+// Returns the signings of a zone of 15 that retires its key.
+fn fifteen(cut_off: u32) -> List<(Signing, Key)> {
   signer = Signer.new(small, 1, at(1_000_000), repeated(15, 300)).cut_short(at(cut_off))
-  signer.retire(at(cut_off), 11_000, advice)
+  signer.retire(at(cut_off), 11_000)
+}
+
+// Returns the position, time, mark and key of each of those.
+fn retirement(cut_off: u32) -> List<(Int, Int, Mark, Key)> {
+  fifteen(cut_off)
     .map(((signing, key)) => (Int(signing.position), Int(signing.time.value), signing.mark, key))
 }
 
@@ -137,15 +132,18 @@ fn one_a_minute(start: Int, kept: Int = 0) -> List<(Int, Int, Mark, Key)> {
 }
 
 test "retiring a key whose signatures were cut short" {
-  expect retirement(1_005_000, :change_when_due) == one_a_minute(1_003_540)
+  expect retirement(1_005_000) == one_a_minute(1_003_540)
 }
 
 test "retiring a key a second after its signatures expire" {
-  expect retirement(1_010_001, :change_unless_extended) == one_a_minute(1_008_520)
+  expect retirement(1_010_001) == one_a_minute(1_008_520)
 }
 
 test "changing key part way" {
-  expect retirement(1_019_000, :change_unless_extended) == one_a_minute(1_008_520, kept: 9)
+  expect retirement(1_019_000) == one_a_minute(1_008_520, kept: 9)
+
+  (last_kept, _) = fifteen(1_019_000)[8]
+  expect last_kept.window.expiry == at(1_019_000)
 }
 
 test "retiring a key makes no signing later, and nothing outlasts it" (seed: u64, start: Serial) {
@@ -156,7 +154,7 @@ test "retiring a key makes no signing later, and nothing outlasts it" (seed: u64
   cut_off = start.plus(left)
   policy = Policy { ..small, max_jitter: each(0, 300) }
   signer = Signer.new(policy, u32(1 + rng.below(2)), start, ttls).cut_short(cut_off)
-  made = signer.retire(cut_off, 24_000, each(:change_when_due, :change_unless_extended))
+  made = signer.retire(cut_off, 24_000)
   expect made.map(((signing, _)) => (signing.position, signing.time, signing.mark))
     == signer.run(24_000).map(signing => (signing.position, signing.time, signing.mark))
 
