@@ -105,6 +105,18 @@ demo/restart.stet shows every mark, with its window. Run it with `stet run demo/
 
 Only each record set's next signing is scheduled, so ask again as you go, with the new signatures. A schedule doesn't know what you've just signed, so give a `now` that's at least a minute after your last signing, or you could go over the limit. It's best to move `now` on by whole minutes, since other steps shift the minutes, and can make a signing late that was on time.
 
+### Leaving room for record sets that come due again
+**A schedule counts only each record set's next signing.** One that comes due again during a run of full minutes takes a minute's room that wasn't counted, and no mark warns of that beforehand. A few of those make others late. Many can put others at risk, or let their signatures expire. It's the record sets with a long time-to-live that come due again soonest.
+
+To leave room, **set a limit that could sign the whole zone before any new signature is due:**
+
+    minutes = (planner.max_ttl() + 1 - the longest ttl) / 60      rounded down
+    limit   = the number of record sets / minutes                 rounded up, or more
+
+Once a schedule has every signing on time, a signer that asks every minute then stays on time, until the zone changes. With the policy above and a longest time-to-live of 7 days, that's 4,980 minutes, so 120,000 record sets need a limit of 25.
+
+If your signer can't go that fast, shorten the longest times-to-live or raise `validity`. Or schedule the few long ones by a call of their own, work out each call's limit as above, and see that your signer can do the sum of the two.
+
 ## Rolling keys
 A key's cut-off is the last second in which its signatures may be valid. How to keep to it depends on whether your signer goes by schedules or by single plans. Either way:
 - **Start at least `validity` before the cut-off,** since signatures that you've already made aren't shortened.
@@ -239,7 +251,9 @@ Of `plan_until`, for every cut-off that's less than 2^31 seconds (68 years) from
 Of `schedule`, for every list and limit, and with any amount of jitter:
 - Every record set comes back exactly once. It's refused exactly if `plan` would refuse it, with the same numbers, and refusals are in order of position.
 - Signings are at whole minutes from now, and no minute has more than the limit.
-- The order, the times, the marks and the two failures are exactly as described above. So a signing is only late or at risk if it's made in its turn.
+- The order, the times, how they're shared out and listed, the marks and the two failures are exactly as described above. So a signing is only late or at risk if it's made in its turn.
+- No signature is replaced in an earlier minute than an older one, if both are on time and would still be with their times swapped.
+- Choosing the oldest changes no record set's mark, and no minute's number of signings.
 - Each window equals `plan`'s at that time, with the record set's own seed. It knows of no cut-off.
 - If a signing is marked `on_time` or `late`, the present signature lasts long enough. An answer that's served with it, from now until that signing, is valid for all of its time-to-live, if the resolver's clock is within the skew margin.
 - Moving now and every present signature round the counter by the same amount changes no order, mark or wait.
@@ -258,7 +272,7 @@ Of the rest:
 
 ### Where the proofs stop
 - They end at the `Window` or `Schedule` that's returned. It's up to you to pass the right time and the time-to-live that you really serve, to put the times in the signature unchanged, and to replace it within the grace period.
-- A schedule's limit and marks are for that one schedule. It's up to you to sign at the times that it gives, and to ask again before the new signatures come due.
+- A schedule's limit and marks are for that one schedule. It's up to you to sign at the times that it gives, to ask again before the new signatures come due, and to [leave room](#leaving-room-for-record-sets-that-come-due-again) for those.
 - A window doesn't know what has changed since it was planned. If you raise `skew` or `grace`, or set the signer's clock back, sign again without waiting for `is_due`.
 - They take std's own claims as given, including that its SipHash follows the definition.
 - They don't say that a hash spreads its inputs. Signatures also come due together if you give them one seed, or set `max_jitter` to almost nothing.
@@ -272,8 +286,9 @@ The argument of `plus` or `minus` has to be from 0 to 2^31 - 1. Where the compil
 - That a signer that goes by `is_due` and retires its key is told to stop in time, for one small policy.
 - That a scheduled signer that retires its key by the rule above signs at the same times as one that doesn't, for small zones.
 - That `record_seed` tells records apart, and that it and jitter give the numbers that another SipHash does.
-- That a million record sets are scheduled in seconds, with their times falling in seven different ways. It has taken under a second.
-- That a signer that asks again every minute stays on time, for one small zone with no cut-off.
+- That a million record sets are scheduled in seconds, with their refresh times falling in seven different ways, and their ages equal or scattered. It has taken under two seconds.
+- That a signer that asks again every minute stays on time if it leaves room as described above, for small zones and one of 2,020 record sets.
+- That without that room, a few long times-to-live put no signature at risk, for zones like those where `grace` covers their extra signings.
 - The wording of the errors.
 - That the examples above run, and that the ban above stops the build of any command or C library in the project.
 - That a `uses` list has to name the opt-out, and that your code can't compare times with `<` or make a planner without `Planner.new`.

@@ -10,6 +10,7 @@ const hour = 3_600
 const day = 24 * hour
 const zone_seed = 2027
 const small = Policy { validity: 10_000, max_jitter: 0, skew: 100, grace: 200 }
+const three_days = Policy { validity: 3 * day, max_jitter: hour, skew: hour, grace: hour }
 
 fn at(value: u32) -> Serial { Serial { value } }
 
@@ -58,10 +59,15 @@ test "one long time-to-live doesn't hold up the zone" {
   expect signer.run(100_000).map(signing => signing.mark) == List.filled(653, :on_time)
 }
 
-test "in a larger zone, those that come due again make only as many late" {
-  policy = Policy { validity: 3 * day, max_jitter: hour, skew: hour, grace: hour }
+// Returns four days of signings, in a zone with 20 long times-to-live.
+fn larger_zone(limit: u32) -> List<Signing> {
   ttls = repeated(2_000, hour) + repeated(20, 2 * day)
-  made = Signer.new(policy, 1, at(1_800_000_000), ttls).run(4 * day)
+  Signer.new(three_days, limit, at(1_800_000_000), ttls).run(4 * day)
+}
+
+test "in a larger zone, those that come due again make only as many late" {
+  set_time_limit(120s)
+  made = larger_zone(1)
   expect made.count(signing => signing.mark == :on_time) == 2_060
   expect made.count(signing => signing.mark == :late) == 20
   expect made.size == 2_080
@@ -80,6 +86,34 @@ test "a few long times-to-live put no signature at risk" (seed: u64, start: Seri
     Signer.new(Policy { ..small, max_jitter: each(0, 300) }, u32(limit), start, ttls).run(11_000)
   expect made.all(signing => signing.mark is :on_time | :late)
   expect Set.of(made.map(signing => signing.position)).size == ttls.size
+}
+
+// Returns the minutes in which README.md says that a signer should be able to sign its whole zone.
+fn minutes_of_room(policy: Policy, longest_ttl: u32) -> Int {
+  (Int(Planner.new(policy).max_ttl()) + 1 - longest_ttl) / 60
+}
+
+test "the larger zone is all on time if it leaves room" {
+  set_time_limit(120s)
+  limit = Int(2_020).ceil_div(minutes_of_room(three_days, 2 * day))
+  expect limit == 2
+  expect larger_zone(u32(limit)).map(signing => signing.mark) == List.filled(2_080, :on_time)
+}
+
+test "a signer that leaves just enough room is always on time" (seed: u64, start: Serial) {
+  var rng = random.new(seed)
+  policy = Policy { ..small, validity: 3_000, max_jitter: each(0, 300) }
+  limit = 1 + rng.below(3)
+  longest = 1_200 + rng.below(1_100)
+  share_of_long = 1 + rng.below(10)
+  var ttls = List<u32>()
+  for _ in 0..limit * minutes_of_room(policy, u32(longest)) {
+    ttls.push(u32(if rng.below(10) < share_of_long { longest } else { rng.below(longest) }))
+  }
+
+  made = Signer.new(policy, u32(limit), start, ttls).run(12_000)
+  expect made.all(signing => signing.mark == :on_time)
+  expect made.size >= 4 * ttls.size
 }
 
 type Key = old_key | next_key
