@@ -79,10 +79,7 @@ pub fn share_out(edit jobs: List<Job>, waits: [Span]) {
   claim is_shared_out(jobs, old jobs, waits)
 
   give_latest_to_newest(edit jobs, waits)
-  spec given = jobs
-  proof permutation_distinct(given, old jobs, job => job.position)
   order_each_minute(edit jobs, waits)
-  proof permutation_transitive(jobs, given, old jobs)
 }
 
 fn give_latest_to_newest(edit jobs: List<Job>, waits: [Span]) {
@@ -162,30 +159,21 @@ fn order_each_minute(edit jobs: List<Job>, waits: [Span]) {
   for last, wait in waits {
     invariant jobs.size == waits.size and 0 <= first <= last and (last < jobs.size or first == last)
     invariant is_permutation(jobs, given)
-    invariant every rank, job in jobs { may_stand_in(job, given[rank], waits[rank]) }
     invariant every rank in first..last {
       waits[rank] == waits[last] and is_on_time(jobs[rank], waits[rank])
     }
 
-    invariant first == 0
-      or first == jobs.size
-      or waits[first - 1] < waits[first]
-      or not is_on_time(jobs[first - 1], waits[first - 1])
     invariant is_listed(jobs, waits, first)
 
     if jobs[last].can_wait(wait) and waits.get(last + 1) == wait { continue }
     spec before = jobs
     put_in_order(edit jobs[first..last + 1])
     prove is_permutation(jobs, before)
-    prove jobs.all_distinct(job => job.position)
     prove every rank in first..last + 1 {
       any from in first..last + 1 { jobs[rank] == before[from] }
     }
 
     prove every rank in 0..jobs.size { may_stand_in(jobs[rank], before[rank], waits[rank]) }
-    prove every later in first..last + 1 {
-      every earlier in first..later { goes_before(jobs[earlier], jobs[later]) }
-    }
 
     first = last + 1
   }

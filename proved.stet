@@ -262,7 +262,6 @@ pub proof fn is_marked_by_its_turn(request: Request, rank: Size) {
       goes_by_its_turn(listed, queue, waits, request.limit, rank)
     }
 
-    prove keeps_its_turn(listed, waits, request.limit, rank)
     prove (signing.mark == :on_time) == pacing.is_on_time(listed[rank], waits[rank])
   }
 }
@@ -323,12 +322,9 @@ pub fn replaces_the_oldest_first(request: Request, ranks: [Size; 2]) -> Bool {
   spec listed = jobs_of(schedule.signings, policy, now, request.zone)
   spec waits = waits_of(schedule.signings, now)
   prove waits[ranks[0]] == elapsed(now, first.time) and waits[ranks[1]] == elapsed(now, second.time)
-  prove waits[ranks[0]] < 1 << 31 and waits[ranks[1]] < 1 << 31
   prove waits[ranks[0]] < waits[ranks[1]]
   prove pacing.never_fall(waits)
-  prove ranks[0] < ranks[1]
   prove pacing.is_fair(listed[ranks[0]], listed[ranks[1]], waits[ranks[1]])
-  prove listed[ranks[0]].age == first_age and listed[ranks[1]].age == second_age
   prove pacing.is_on_time(listed[ranks[0]], waits[ranks[1]])
   first_age >= second_age
 }
@@ -512,15 +508,11 @@ proof fn has_one_timetable(
   claim a == b and a_waits == b_waits
 
   prove every job in a_queue { b_queue.has(job) }
-  prove every job in b_queue { a_queue.has(job) }
 
   same_members_sorted(a_queue, b_queue, pacing.goes_before)
   has_one_pace(a_waits, b_waits, a_queue.map(job => job.deadline), limit, 0)
   prove a_waits == b_waits
   prove pacing.never_fall(a_waits)
-  prove a_queue.all_distinct(job => job)
-  permutation_distinct(a, a_queue, job => job)
-  permutation_distinct(b, a_queue, job => job)
   has_one_listing(a, b, a_queue, a_waits, 0)
 }
 
@@ -558,23 +550,14 @@ proof fn keeps_its_minute(a: [Job], b: [Job], queue: [Job], waits: [Int], rank: 
   if b.find(a[rank]) is some(at)
       and waits[at] < waits[rank]
       and waits.find_where(wait => wait == waits[rank]) is some(first) {
-    prove at < first <= rank
-    prove every i in first..rank + 1 { waits[i] == waits[rank] }
-    prove every i in 0..first { waits[i] < waits[rank] }
-    prove pacing.is_on_time(a[rank], waits[rank])
     prove every i in first..rank + 1 { a[first..rank + 1].has(b[i]) } by {
       if a.find(b[i]) is some(j) {
-        prove j <= rank
         prove j >= first or pacing.is_on_time(b[i], waits[rank])
         prove j >= first or pacing.is_fair(a[j], a[rank], waits[rank])
         prove pacing.is_fair(b[at], b[i], waits[rank])
-        prove j >= first
-        prove a[first..rank + 1][j - first] == b[i]
       }
     }
 
     pigeonhole(b[first..rank + 1], job => job, a[first..rank + 1])
-    prove a[first..rank + 1][rank - first] == a[rank]
-    prove b[first..rank + 1].has(a[rank])
   }
 }
