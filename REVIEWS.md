@@ -1,4 +1,5 @@
 # Reviews
+Each review describes the commit that it names. The three bugs below have since been fixed, and tests/signer.tests has their small cases.
 
 ## 2027-01-07, at e3fd646
 One bug, in the way that README.md says to use a schedule with a cut-off. No single call gave a wrong answer.

@@ -82,6 +82,7 @@ pub fn share_out(edit jobs: List<Job>, waits: [Span]) {
   order_each_minute(edit jobs, waits)
 }
 
+// Gives each wait, latest first, to the newest job that has none yet and can wait that long.
 fn give_latest_to_newest(edit jobs: List<Job>, waits: [Span]) {
   require waits.size == jobs.size
   proved require are_in_order(jobs) and never_fall(waits)
@@ -92,20 +93,25 @@ fn give_latest_to_newest(edit jobs: List<Job>, waits: [Span]) {
     every earlier in 0..later { is_fair(jobs[earlier], jobs[later], waits[later]) }
   }
 
+  spec queue = jobs
+
   // The jobs from `next` on have joined the candidates. A job that isn't on time keeps its wait,
   // since it finds no candidates left, and no job before it can wait that long.
-  spec queue = jobs
   var candidates = Heap<Job>(), next = jobs.size
   for rank, wait in reverse waits {
     invariant jobs.size == waits.size and 0 <= next <= rank and candidates.size == rank - next
     invariant every at in 0..rank { jobs[at] == queue[at] }
     invariant is_heap(candidates.items(), is_newer)
     invariant is_permutation(candidates.items() + jobs[rank..], queue[next..])
+
+    // The candidates are just the jobs that could have had the last wait, and didn't get it.
     invariant every at in 0..rank {
       rank == jobs.size or queue[at].can_wait(waits[rank]) == (at >= next)
     }
 
     invariant every job in candidates.items() { rank < jobs.size and job.can_wait(waits[rank]) }
+
+    // Each wait that's been given went to the newest job that could have it.
     invariant every done in rank..jobs.size { may_stand_in(jobs[done], queue[done], waits[done]) }
     invariant every done in rank..jobs.size {
       every job in candidates.items() { is_fair(job, jobs[done], waits[done]) }
@@ -135,7 +141,7 @@ fn give_latest_to_newest(edit jobs: List<Job>, waits: [Span]) {
   }
 }
 
-pub fn Job.can_wait(self, wait: Span) -> Bool { @deadline is some(due) and wait <= due }
+fn Job.can_wait(self, wait: Span) -> Bool { @deadline is some(due) and wait <= due }
 
 // Of two that are the same age, the one that's later in order counts as the newer.
 fn is_newer(a: Job, b: Job) -> Bool {
@@ -144,7 +150,8 @@ fn is_newer(a: Job, b: Job) -> Bool {
   (a.age, b.urgency(), b.position) < (b.age, a.urgency(), a.position)
 }
 
-// Only the jobs that are on time have moved, and they come last in their minute.
+// Puts each minute's jobs back in order. Only those that are on time have moved, and they come last
+// in their minute.
 fn order_each_minute(edit jobs: List<Job>, waits: [Span]) {
   require waits.size == jobs.size
   proved require never_fall(waits) and jobs.all_distinct(job => job.position)
@@ -249,8 +256,8 @@ pub spec fn is_shared_out(listed: [Job], queue: [Job], waits: [Int]) -> Bool {
     and is_listed(listed, waits, listed.size)
 }
 
-// The oldest go first, and each minute's jobs are in order, but for on-time ones from `unsorted`
-// on.
+// The oldest have the earlier minutes, and each minute's jobs are in order. From the rank
+// `unsorted` on, those that are on time only have to come last in their minute.
 pub spec fn is_listed(jobs: [Job], waits: [Int], unsorted: Int) -> Bool {
   jobs.size == waits.size and every later in 0..jobs.size {
     every earlier in 0..later {

@@ -278,6 +278,7 @@ spec fn keeps_its_turn(listed: [Job], waits: [Int], limit: Limit, rank: Int) -> 
   }
 }
 
+// A job's rank in the queue is the number of jobs that go before it, however they're listed.
 proof fn goes_by_its_turn(listed: [Job], queue: [Job], waits: [Int], limit: Limit, rank: Int) {
   require pacing.is_timetable(listed, queue, waits, limit) and 0 <= rank < listed.size
 
@@ -516,7 +517,8 @@ proof fn has_one_timetable(
   has_one_listing(a, b, a_queue, a_waits, 0)
 }
 
-spec fn are_rivals(a: [Job], b: [Job], queue: [Job], waits: [Int]) -> Bool {
+// Both listings share out one queue's waits by the rules.
+spec fn are_both_shared_out(a: [Job], b: [Job], queue: [Job], waits: [Int]) -> Bool {
   pacing.never_fall(waits)
     and pacing.is_shared_out(a, queue, waits)
     and pacing.is_shared_out(b, queue, waits)
@@ -527,7 +529,7 @@ spec fn are_rivals(a: [Job], b: [Job], queue: [Job], waits: [Int]) -> Bool {
 }
 
 proof fn has_one_listing(a: [Job], b: [Job], queue: [Job], waits: [Int], from: Int) {
-  require are_rivals(a, b, queue, waits) and 0 <= from <= a.size
+  require are_both_shared_out(a, b, queue, waits) and 0 <= from <= a.size
   decreases a.size - from
 
   claim every rank in from..a.size { a[rank] == b[rank] }
@@ -542,7 +544,7 @@ proof fn has_one_listing(a: [Job], b: [Job], queue: [Job], waits: [Int], from: I
 // If two listings agree after `rank`, the job that one has there is in the same minute of the
 // other.
 proof fn keeps_its_minute(a: [Job], b: [Job], queue: [Job], waits: [Int], rank: Int) {
-  require are_rivals(a, b, queue, waits) and 0 <= rank < a.size
+  require are_both_shared_out(a, b, queue, waits) and 0 <= rank < a.size
   require every later in rank + 1..a.size { a[later] == b[later] }
 
   claim any at in 0..rank + 1 { b[at] == a[rank] and waits[at] == waits[rank] }
@@ -550,6 +552,8 @@ proof fn keeps_its_minute(a: [Job], b: [Job], queue: [Job], waits: [Int], rank: 
   if b.find(a[rank]) is some(at)
       and waits[at] < waits[rank]
       and waits.find_where(wait => wait == waits[rank]) is some(first) {
+    // If it were earlier there, some other job would have moved the opposite way, and each of the
+    // two would be newer than the other.
     prove every i in first..rank + 1 { a[first..rank + 1].has(b[i]) } by {
       if a.find(b[i]) is some(j) {
         prove j >= first or pacing.is_on_time(b[i], waits[rank])
