@@ -106,7 +106,7 @@ demo/restart.stet shows every mark, with its window. Run it with `stet run demo/
 Only each record set's next signing is scheduled, so ask again as you go, with the new signatures. A schedule doesn't know what you've just signed, so give a `now` that's at least a minute after your last signing, or you could go over the limit. It's best to move `now` on by whole minutes, since other steps shift the minutes, and can make a signing late that was on time.
 
 ### Leaving room for record sets that come due again
-**A schedule counts only each record set's next signing.** One that comes due again during a run of full minutes takes a minute's room that wasn't counted, and no mark warns of that beforehand. A few of those make others late. Many can put others at risk, or let their signatures expire. It's the record sets with a long time-to-live that come due again soonest.
+**A schedule counts only each record set's next signing.** One that comes due again during a run of full minutes takes room that wasn't counted, and no mark warns of that beforehand. A few of those make others late. Many can put others at risk, or let their signatures expire. It's the record sets with a long time-to-live that come due again soonest.
 
 To leave room, **set a limit that could sign the whole zone before any new signature is due:**
 
