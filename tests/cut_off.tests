@@ -1,25 +1,16 @@
 // Worked examples of plans with a cut-off. The first six are the owner's.
 
-import sigwindow { CutOffError, Planner, Policy, Serial, TtlTooLong, Window, record_seed }
-
-const hour = 3_600
-const day = 24 * hour
-const policy = Policy { validity: 10_000, max_jitter: 0, skew: 100, grace: 200 }
-const fortnight = Policy { validity: 14 * day, max_jitter: 12 * hour, skew: hour, grace: 3 * day }
-
-fn at(value: u32) -> Serial { Serial { value } }
-
-fn window(inception: u32, refresh: u32, expiry: u32) -> Window {
-  Window { inception: at(inception), refresh: at(refresh), expiry: at(expiry) }
-}
+import sigwindow { CutOffError, Planner, TtlTooLong, Window, record_seed }
+import ./helpers { at, fortnight, small, window, zone_seed }
 
 fn until(cut_off: u32, ttl: u32 = 300, now: u32 = 1_000_000) -> Window {
-  Planner.new(policy).plan_until(at(now), ttl, 0, at(cut_off))
+  Planner.new(small).plan_until(at(now), ttl, 0, at(cut_off))
 }
 
 // This record set's seed draws 21,558 seconds of jitter.
 fn www_until(cut_off: u32, now: u32 = 1_800_000_000) -> Window {
-  Planner.new(fortnight).plan_until(at(now), 300, record_seed(2027, "www.example.", 1), at(cut_off))
+  seed = record_seed(zone_seed, "www.example.", 1)
+  Planner.new(fortnight).plan_until(at(now), 300, seed, at(cut_off))
 }
 
 test "far enough off" {

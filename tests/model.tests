@@ -1,10 +1,7 @@
 // Checks the package as its users see it, against plain arithmetic on time that doesn't wrap.
 
-import sigwindow { CutOffError, Planner, Policy, Serial, TtlTooLong, Window }
-
-const wrap = 1 << 32
-
-fn counter(time: Int) -> Serial { Serial { value: u32(time.floor_mod(wrap)) } }
+import sigwindow { CutOffError, Planner, Policy, TtlTooLong, Window }
+import ./helpers { counter, wrap }
 
 // Tries each refresh time, for one that lets the last cached answer go before the signature does.
 fn latest_safe_refresh(policy: Policy, ttl: u32, now: Int, expiry: Int) -> Int? {

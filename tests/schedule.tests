@@ -1,19 +1,10 @@
 // Worked examples of schedules. The first twelve are the owner's.
 
 import sigwindow {
-  Mark, Planner, Policy, RecordSet, Refusal, Schedule, ScheduleError, Serial, Signature, Signing,
-  TtlTooLong, Window, record_seed,
+  Mark, Planner, RecordSet, Refusal, Schedule, ScheduleError, Serial, Signature, Signing,
+  TtlTooLong, record_seed,
 }
-
-const hour = 3_600
-const day = 24 * hour
-const policy = Policy { validity: 10_000, max_jitter: 0, skew: 100, grace: 200 }
-
-fn at(value: u32) -> Serial { Serial { value } }
-
-fn window(inception: u32, refresh: u32, expiry: u32) -> Window {
-  Window { inception: at(inception), refresh: at(refresh), expiry: at(expiry) }
-}
+import ./helpers { at, fortnight, small, window, zone_seed }
 
 fn unsigned(ttl: u32 = 300) -> RecordSet {
   RecordSet { owner: "example.".bytes, record_type: 1, ttl }
@@ -27,7 +18,7 @@ fn expiring(expiry: u32, ttl: u32 = 300, inception: u32 = 990_000) -> RecordSet 
 }
 
 fn schedule(limit: u32, zone: [RecordSet], now: u32 = 1_000_000) -> Schedule {
-  Planner.new(policy).schedule(at(now), 0, limit, zone)
+  Planner.new(small).schedule(at(now), 0, limit, zone)
 }
 
 // Returns each signing's position, time and mark.
@@ -122,21 +113,20 @@ fn busiest_minute(signings: [Signing]) -> Int? {
 }
 
 test "a real zone" {
-  planner =
-    Planner.new(Policy { validity: 14 * day, max_jitter: 12 * hour, skew: hour, grace: 3 * day })
+  planner = Planner.new(fortnight)
   now = at(1_800_000_000)
   var zone = List<RecordSet>(), refresh_times = List<Serial>()
   for row in 0..20_000 {
     owner = "h{row}.example."
-    plan = planner.plan(now, 300, record_seed(2027, owner, 1))
+    plan = planner.plan(now, 300, record_seed(zone_seed, owner, 1))
     signature = Signature { inception: plan.inception, expiry: plan.expiry }
     zone.push(RecordSet { owner: owner.bytes, record_type: 1, ttl: 300, signature })
     refresh_times.push(plan.refresh)
   }
 
-  expect busiest_minute(planner.schedule(now, 2027, 1_000, zone).signings) == 45
+  expect busiest_minute(planner.schedule(now, zone_seed, 1_000, zone).signings) == 45
 
-  signings = planner.schedule(now, 2027, 30, zone).signings
+  signings = planner.schedule(now, zone_seed, 30, zone).signings
   expect busiest_minute(signings) == 30
   expect signings.count(signing => signing.mark == :on_time) == 20_000
   for signing in signings {

@@ -3,15 +3,12 @@
 
 import random
 import sigwindow {
-  Mark, Planner, Policy, RecordSet, Refusal, Schedule, Serial, Signature, Signing, TtlTooLong,
-  Window, record_seed,
+  Mark, Planner, Policy, RecordSet, Refusal, Schedule, Signature, Signing, TtlTooLong, Window,
+  record_seed,
 }
+import ./helpers { counter, wrap, zone_seed }
 
-const wrap = 1 << 32
-const zone_seed = 2027
 const policy = Policy { validity: 900, max_jitter: 90, skew: 20, grace: 70 }
-
-fn counter(time: Int) -> Serial { Serial { value: u32(time.floor_mod(wrap)) } }
 
 // A record set whose signature began `age` seconds ago, and expires in `left`.
 data Sample { name: u8, ttl: u32, is_signed: Bool, age: Int, left: Int }

@@ -5,14 +5,9 @@ import random
 import sigwindow {
   Mark, Planner, Policy, RecordSet, Serial, Signature, Signing, Window, record_seed,
 }
+import ./helpers { at, day, hour, small, zone_seed }
 
-const hour = 3_600
-const day = 24 * hour
-const zone_seed = 2027
-const small = Policy { validity: 10_000, max_jitter: 0, skew: 100, grace: 200 }
 const three_days = Policy { validity: 3 * day, max_jitter: hour, skew: hour, grace: hour }
-
-fn at(value: u32) -> Serial { Serial { value } }
 
 fn signature_of(window: Window) -> Signature {
   Signature { inception: window.inception, expiry: window.expiry }

@@ -1,9 +1,8 @@
 // Checks that signatures which are made at once come due over all of the policy's jitter.
 
-import sigwindow { Planner, Policy, Serial, record_seed }
+import sigwindow { Planner, Policy, record_seed }
+import ./helpers { at, day, fortnight, hour }
 
-const hour = 3_600
-const day = 24 * hour
 const signatures = 2_000
 const slices = 20
 
@@ -40,7 +39,21 @@ fn policy_with(max_jitter: u32) -> Policy {
 }
 
 const bounds: List<u32> = [599, hour, 65_536, day, 2 * day, 30 * day, 2_000_000_000]
-const now = Serial { value: 0xffff_0000 }
+const now = at(0xffff_0000)
+
+test "ten thousand signatures made at once come due over the whole range of jitter" {
+  planner = Planner.new(fortnight)
+  seeding: Seeding = each(:short_name, :row_number)
+  var due_by_minute = Map<u32, Int>()
+  for row in 0..10_000 {
+    plan = planner.plan(at(0), hour, seed_of(seeding, row))
+    due_by_minute.increment(plan.refresh.value / 60)
+  }
+
+  // There are 720 minutes, so each has about 14, and a fair draw almost never puts 36 in one.
+  expect due_by_minute.size >= 720
+  expect due_by_minute.all((_, count) => count < 36)
+}
 
 test "plans spread over the whole of a small or a large bound" {
   planner = Planner.new(policy_with(each(bounds)))
@@ -81,8 +94,7 @@ test "plans that are cut short spread as well" {
 }
 
 test "no minute is crowded when only some plans are cut short, or some are too near" {
-  planner =
-    Planner.new(Policy { validity: 14 * day, max_jitter: 12 * hour, skew: hour, grace: hour })
+  planner = Planner.new(Policy { ..fortnight, grace: hour })
   cut_off = now.plus(each(14 * day - hour, 14 * day - 6 * hour, 9 * hour, 3 * hour + 600))
   var due_by_minute = Map<u32, Int>()
   for row in 0..10_000 {

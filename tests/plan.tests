@@ -1,6 +1,7 @@
-const hour = 3_600
-const day = 24 * hour
-const fortnight = Policy { validity: 14 * day, max_jitter: 12 * hour, skew: hour, grace: 3 * day }
+// Worked examples of policies, single plans and the opt-out.
+
+import sigwindow { Planner, Policy, PolicyError, Serial, TtlTooLong, Window }
+import ./helpers { at, day, fortnight, hour, window }
 
 test "the longest time-to-live is what the margins leave of the validity" {
   expect Planner.new(fortnight).max_ttl() == 10 * day + 11 * hour - 1
@@ -39,19 +40,13 @@ test "a policy's error states the rule that it broke" {
 
 test "a plan backdates inception, and counts its refresh back from a jittered expiry" {
   // Seed 0 draws 27,691 seconds of jitter.
-  expect Planner.new(fortnight).plan(Serial { value: 1_800_000_000 }, day, 0) == Window {
-    inception: Serial { value: 1_799_996_400 },
-    refresh: Serial { value: 1_800_832_709 },
-    expiry: Serial { value: 1_801_181_909 },
-  }
+  expect Planner.new(fortnight).plan(at(1_800_000_000), day, 0)
+    == window(1_799_996_400, 1_800_832_709, 1_801_181_909)
 }
 
 test "a plan may cross the wrap" {
-  expect Planner.new(fortnight).plan(Serial { value: 0xffff_ffff }, day, 0) == Window {
-    inception: Serial { value: 0xffff_f1ef },
-    refresh: Serial { value: 832_708 },
-    expiry: Serial { value: 1_181_908 },
-  }
+  expect Planner.new(fortnight).plan(at(0xffff_ffff), day, 0)
+    == window(0xffff_f1ef, 832_708, 1_181_908)
 }
 
 test "with no margins, exactly the time-to-live is left after the refresh" (now: Serial) {
@@ -72,7 +67,7 @@ test "the longest time-to-live is the same for every time and seed" (now: Serial
 test "the longest window keeps its order" (now: Serial, seed: u64) {
   policy = Policy { validity: 0x7fff_fff0, max_jitter: 0, skew: 15, grace: 0 }
   plan = Planner.new(policy).plan(now, 0, seed)
-  expect plan.inception.seconds_until(plan.expiry) == max_span
+  expect plan.inception.seconds_until(plan.expiry) == 0x7fff_ffff
   expect plan.is_valid_at(now) and not plan.is_due(now)
 }
 
@@ -84,29 +79,12 @@ test "a refusal says what was asked for and what would fit" {
       + "the policy has room for 2147483646s"
 }
 
-test "ten thousand signatures made at once come due over the whole range of jitter" {
-  planner = Planner.new(fortnight)
-  is_by_name = each(true, false)
-  var due_by_minute = Map<u32, Int>()
-  for row in 0..10_000 {
-    seed = if is_by_name { record_seed(7, "host{row}.example.", 1) } else { u64(row) }
-    due_by_minute.increment(planner.plan(Serial { value: 0 }, hour, seed).refresh.value / 60)
-  }
-
-  // There are 720 minutes, so each has about 14, and a fair draw almost never puts 36 in one.
-  expect due_by_minute.size >= 720
-  expect due_by_minute.all((_, count) => count < 36)
-}
-
 test "an operator who is rolling keys can allow a window that's refused by default" {
   planner = Planner.new(Policy { validity: 2 * hour, max_jitter: 0, skew: 300, grace: 600 })
-  now = Serial { value: 1_000_000 }
+  now = at(1_000_000)
   expect planner.plan(now, day, 0) fails TtlTooLong { ttl: day, max_ttl: 6_299 }
-  expect planner.plan_despite_ttl(now, each(6_300, day, 0xffff_ffff), 0) == Window {
-    inception: Serial { value: 999_700 },
-    refresh: Serial { value: 1_006_300 },
-    expiry: Serial { value: 1_007_200 },
-  }
+  expect planner.plan_despite_ttl(now, each(6_300, day, 0xffff_ffff), 0)
+    == window(999_700, 1_006_300, 1_007_200)
 }
 
 test "the opt-out gives the ordinary plan if the time-to-live fits" (now: Serial, seed: u64) {
@@ -117,10 +95,10 @@ test "the opt-out gives the ordinary plan if the time-to-live fits" (now: Serial
 
 test "the opt-out gives a seed the same jitter at any time, for any time-to-live" (seed: u64) {
   planner = Planner.new(fortnight)
-  start = Serial { value: 0 }
+  start = at(0)
   lifetime = start.seconds_until(planner.plan(start, 0, seed).expiry)
 
-  now = Serial { value: each(1, 1_800_000_000, 0x8000_0000, 0xffff_ffff) }
+  now = at(each(1, 1_800_000_000, 0x8000_0000, 0xffff_ffff))
   ttl: u32 = each(planner.max_ttl() + 1, 30 * day, 0xffff_ffff)
   expect now.seconds_until(planner.plan_despite_ttl(now, ttl, seed).expiry) == lifetime
 }
