@@ -123,7 +123,7 @@ A key's cut-off is the last second in which its signatures may be valid. How to 
 - **A resolver goes by its own clock,** so one that's slow accepts a signature for that much longer. If that matters, use a cut-off that's `skew` earlier.
 
 ### Retiring a key, if you go by schedules
-**Always use the schedule's window. Use the old key if that window expires at or before the cut-off, and otherwise the next key.** Schedules take no cut-off.
+**Always use the schedule's window. Use the old key if that window expires at or before the cut-off, and otherwise the next key.** Schedules take no cut-off and know of no key, so retiring one this way makes no signing later.
 
 ```stet
 import dns/sigwindow { Planner, Policy, RecordSet, Serial, Signature }
@@ -284,7 +284,7 @@ The argument of `plus` or `minus` has to be from 0 to 2^31 - 1. Where the compil
 - That jitter spreads thousands of signatures evenly: by `plan` with row numbers, short names and long ones as seeds, and by the opt-out with row numbers, for bounds from ten minutes to 63 years.
 - That plans which are cut short spread evenly too, and that no minute is crowded when only some of them are.
 - That a signer that goes by `is_due` and retires its key is told to stop in time, for one small policy.
-- That a scheduled signer that retires its key by the rule above signs at the same times as one that doesn't, for small zones.
+- That a scheduled signer that retires its key by the rule above stays on time, in a few worked examples.
 - That `record_seed` tells records apart, and that it and jitter give the numbers that another SipHash does.
 - That a million record sets are scheduled in seconds, with their refresh times falling in seven different ways, and their ages equal or scattered. It has taken under two seconds.
 - That a signer that asks again every minute stays on time if it leaves room as described above, for small zones and one of 2,020 record sets.

@@ -1,5 +1,5 @@
 // Checks schedules against a slow version that follows the rules word for word, on time that
-// doesn't wrap, and runs a signer that keeps asking.
+// doesn't wrap.
 
 import random
 import sigwindow {
@@ -193,35 +193,4 @@ test "random zones agree with the model, wherever the wrap falls" (seed: u64, an
       compare_with_model(now, limit, samples)
     }
   }
-}
-
-test "a signer that asks every minute is never late, even with no jitter" {
-  planner = Planner.new(Policy { ..policy, max_jitter: each(0, 90) })
-  start = wrap - 2_000
-  var zone = List.filled_by(30, name => RecordSet { owner: [u8(name)], record_type: 1, ttl: 60 })
-  var signed = 0
-  for now in start..start + 6_000 by 60 {
-    schedule = planner.schedule(counter(now), zone_seed, 3, zone)
-    due = schedule.signings.filter(signing => signing.time == counter(now))
-    expect due.size <= 3
-    for signing in due {
-      edit records = zone[signing.position]
-      if records.signature is some(replaced) {
-        expect signing.mark == :on_time
-
-        // A fast resolver may hold an answer that's served at the end of the grace period.
-        expect counter(now + policy.grace + 60 + policy.skew).is_at_or_before(replaced.expiry)
-      }
-
-      records.signature = Signature {
-        inception: signing.window.inception,
-        expiry: signing.window.expiry,
-      }
-
-      signed += 1
-    }
-  }
-
-  // Each signature is kept for 10 to 12 of the 100 minutes.
-  expect 8 * 30 <= signed <= 10 * 30
 }

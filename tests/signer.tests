@@ -1,11 +1,11 @@
 // Runs a signer that asks for a schedule every minute, makes that minute's signings and stores
-// their windows. The worked examples are the owner's.
+// their windows.
 
 import random
 import sigwindow {
   Mark, Planner, Policy, RecordSet, Serial, Signature, Signing, Window, record_seed,
 }
-import ./helpers { at, day, hour, small, zone_seed }
+import ./helpers { at, counter, day, hour, small, wrap, zone_seed }
 
 const three_days = Policy { validity: 3 * day, max_jitter: hour, skew: hour, grace: hour }
 
@@ -44,6 +44,29 @@ fn Signer.run(self, seconds: Int) -> List<Signing> {
 }
 
 fn repeated(count: Int, ttl: u32) -> List<u32> { List.filled(count, ttl) }
+
+test "a signer that asks every minute is never late, even with no jitter" {
+  policy = Policy { validity: 900, max_jitter: each(0, 90), skew: 20, grace: 70 }
+  zone = List.filled_by(30, name => RecordSet { owner: [u8(name)], record_type: 1, ttl: 60 })
+  signer = Signer { planner: Planner.new(policy), limit: 3, start: counter(wrap - 2_000), zone }
+  made = signer.run(99 * 60)
+
+  var expiries = Map<Size, Serial>()
+  for signing in made {
+    expect made.count(other => other.time == signing.time) <= 3
+    if expiries.get(signing.position) is some(replaced) {
+      expect signing.mark == :on_time
+
+      // A fast resolver may hold an answer that's served at the end of the grace period.
+      expect signing.time.plus(policy.grace + 60 + policy.skew).is_at_or_before(replaced)
+    }
+
+    expiries[signing.position] = signing.window.expiry
+  }
+
+  // Each signature is kept for 10 to 12 of the 100 minutes.
+  expect 8 * 30 <= made.size <= 10 * 30
+}
 
 test "one long time-to-live doesn't hold up the zone" {
   signer = Signer.new(small, 1, at(1_000_000), repeated(60, 300) + [7_200])
@@ -113,6 +136,12 @@ test "a signer that leaves just enough room is always on time" (seed: u64, start
 
 type Key = old_key | next_key
 
+// README.md's rule for retiring a key. It picks the key once the signing's time and window are
+// settled, so a signer that retires its key runs the same loop as any other.
+fn key_for(signing: Signing, cut_off: Serial) -> Key {
+  if signing.window.expiry.is_at_or_before(cut_off) { :old_key } else { :next_key }
+}
+
 // Gives each record set its plan at the start with a cut-off.
 fn Signer.cut_short(self, cut_off: Serial) -> Signer {
   var zone = copy @zone
@@ -124,32 +153,16 @@ fn Signer.cut_short(self, cut_off: Serial) -> Signer {
   Signer { ..self, zone }
 }
 
-// Runs as `run` does, but retires its key as README.md says.
-fn Signer.retire(self, cut_off: Serial, seconds: Int) -> List<(Signing, Key)> {
-  var zone = copy @zone, made = List<(Signing, Key)>()
-  for wait in 0..=seconds by 60 {
-    now = @start.plus(wait)
-    for signing in @planner.schedule(now, zone_seed, @limit, zone).signings {
-      if signing.time != now { break }
-      key: Key = if signing.window.expiry.is_at_or_before(cut_off) { :old_key } else { :next_key }
-      zone[signing.position].signature = signature_of(signing.window)
-      made.push((signing, key))
-    }
-  }
-
-  made
-}
-
-// Returns the signings of a zone of 15 that retires its key.
-fn fifteen(cut_off: u32) -> List<(Signing, Key)> {
-  signer = Signer.new(small, 1, at(1_000_000), repeated(15, 300)).cut_short(at(cut_off))
-  signer.retire(at(cut_off), 11_000)
+// Returns the signings of 15 record sets, each of which starts with its plan for the cut-off.
+fn signings_while_retiring(cut_off: u32) -> List<Signing> {
+  Signer.new(small, 1, at(1_000_000), repeated(15, 300)).cut_short(at(cut_off)).run(11_000)
 }
 
 // Returns the position, time, mark and key of each of those.
 fn retirement(cut_off: u32) -> List<(Int, Int, Mark, Key)> {
-  fifteen(cut_off)
-    .map(((signing, key)) => (Int(signing.position), Int(signing.time.value), signing.mark, key))
+  signings_while_retiring(cut_off).map(signing => {
+    (Int(signing.position), Int(signing.time.value), signing.mark, key_for(signing, at(cut_off)))
+  })
 }
 
 // All 15 are on time, one a minute from `start`, and the first `kept` have the old key.
@@ -170,12 +183,10 @@ test "retiring a key a second after its signatures expire" {
 
 test "changing key part way" {
   expect retirement(1_019_000) == one_a_minute(1_008_520, kept: 9)
-
-  (last_kept, _) = fifteen(1_019_000)[8]
-  expect last_kept.window.expiry == at(1_019_000)
+  expect signings_while_retiring(1_019_000)[8].window.expiry == at(1_019_000)
 }
 
-test "retiring a key makes no signing later, and nothing outlasts it" (seed: u64, start: Serial) {
+test "the old key makes just the signatures that end by its cut-off" (seed: u64, start: Serial) {
   var rng = random.new(seed), ttls = List<u32>()
   for _ in 0..1 + rng.below(40) { ttls.push(u32(rng.below(3) * 900)) }
 
@@ -183,12 +194,8 @@ test "retiring a key makes no signing later, and nothing outlasts it" (seed: u64
   cut_off = start.plus(left)
   policy = Policy { ..small, max_jitter: each(0, 300) }
   signer = Signer.new(policy, u32(1 + rng.below(2)), start, ttls).cut_short(cut_off)
-  made = signer.retire(cut_off, 24_000)
-  expect made.map(((signing, _)) => (signing.position, signing.time, signing.mark))
-    == signer.run(24_000).map(signing => (signing.position, signing.time, signing.mark))
-
-  for (signing, key) in made {
+  for signing in signer.run(24_000) {
     expiry = start.seconds_until(signing.window.expiry) else panic("it expires before the start")
-    expect key == :next_key or expiry <= left
+    expect (key_for(signing, cut_off) == :old_key) == (expiry <= left)
   }
 }
