@@ -1,4 +1,4 @@
-// Worked examples of schedules. The first twelve are the owner's.
+// Worked examples of schedules.
 
 import sigwindow {
   Mark, Planner, RecordSet, Refusal, Schedule, ScheduleError, Serial, Signature, Signing,
@@ -27,7 +27,9 @@ fn outline(limit: u32, zone: [RecordSet], now: u32 = 1_000_000) -> List<(Int, u3
     .map(signing => (Int(signing.position), signing.time.value, signing.mark))
 }
 
-test "a restart, and a raised time-to-live" {
+// Present signatures, and marks.
+
+test "a present signature's refresh time goes by today's time-to-live" {
   expect schedule(10, [expiring(1_001_000)]) == Schedule {
     signings: [
       Signing {
@@ -44,7 +46,20 @@ test "a restart, and a raised time-to-live" {
   expect outline(10, [expiring(1_001_000, ttl: 901)]) == [(0, 1_000_000, :at_risk)]
 }
 
-test "a crowded minute" {
+test "a signature that spans 2^31 seconds counts as unsigned" {
+  expect outline(1, [expiring(2_148_473_648)]) == [(0, 1_000_000, :unsigned)]
+  expect outline(1, [expiring(2_148_473_647)]) == [(0, 2_148_473_020, :on_time)]
+}
+
+test "a mark changes one second after the refresh time, and one after the grace period" {
+  expect outline(1, [expiring(1_000_600)]) == [(0, 1_000_000, :on_time)]
+  expect outline(1, [expiring(each(1_000_599, 1_000_400))]) == [(0, 1_000_000, :late)]
+  expect outline(1, [expiring(each(1_000_399, 1_000_000))]) == [(0, 1_000_000, :at_risk)]
+}
+
+// The order, and the times.
+
+test "a crowded minute spills earlier" {
   expect outline(2, List.filled(5, expiring(1_001_200))) == [
     (0, 1_000_480, :on_time),
     (1, 1_000_540, :on_time),
@@ -54,7 +69,7 @@ test "a crowded minute" {
   ]
 }
 
-test "a backlog" {
+test "a backlog is signed without a pause, with the unsigned first" {
   zone = [
     expiring(1_000_660),
     unsigned(),
@@ -74,21 +89,7 @@ test "a backlog" {
   ]
 }
 
-test "a refusal" {
-  expect schedule(1, [unsigned(9_700), unsigned(9_699)]) == Schedule {
-    signings: [
-      Signing {
-        position: 1,
-        time: at(1_000_000),
-        window: window(999_900, 1_000_001, 1_010_000),
-        mark: :unsigned,
-      },
-    ],
-    refusals: [Refusal { position: 0, reason: TtlTooLong { ttl: 9_700, max_ttl: 9_699 } }],
-  }
-}
-
-test "the wrap" {
+test "refresh times keep their order across the wrap" {
   zone = [expiring(660, inception: 4_294_960_000), expiring(570, inception: 4_294_960_000)]
   expect schedule(1, zone, now: 4_294_967_236).signings == [
     Signing {
@@ -112,7 +113,7 @@ fn busiest_minute(signings: [Signing]) -> Int? {
   by_minute.values().max()
 }
 
-test "a real zone" {
+test "a limit evens out 20,000 record sets, and signs each at most 127 seconds early" {
   planner = Planner.new(fortnight)
   now = at(1_800_000_000)
   var zone = List<RecordSet>(), refresh_times = List<Serial>()
@@ -142,35 +143,27 @@ test "a real zone" {
   }
 }
 
-test "nothing to do" {
-  expect schedule(1, []) == Schedule { signings: [], refusals: [] }
-  expect schedule(0, []) fails :limit_is_zero
-  expect schedule(0, [unsigned(each(300, 9_700))]) fails :limit_is_zero
-}
-
-test "a 68-year signature" {
-  expect outline(1, [expiring(2_148_473_648)]) == [(0, 1_000_000, :unsigned)]
-  expect outline(1, [expiring(2_148_473_647)]) == [(0, 2_148_473_020, :on_time)]
-}
+// The oldest signatures go early.
 
 // The last is due first, for its long time-to-live, but has the newest signature.
-fn one_newer() -> List<RecordSet> {
+fn newest_due_first() -> List<RecordSet> {
   List.filled(3, expiring(1_001_200)) + [expiring(1_008_040, ttl: 7_200, inception: 997_940)]
 }
 
-test "the oldest goes early" {
-  expect outline(1, one_newer()) == [
+test "the oldest goes early, though a newer one is due first" {
+  expect outline(1, newest_due_first()) == [
     (0, 1_000_420, :on_time),
     (1, 1_000_480, :on_time),
     (3, 1_000_540, :on_time),
     (2, 1_000_600, :on_time),
   ]
 
-  expect schedule(1, one_newer()).signings[2].window == window(1_000_440, 1_003_040, 1_010_540)
+  expect schedule(1, newest_due_first()).signings[2].window
+    == window(1_000_440, 1_003_040, 1_010_540)
 }
 
 test "within a minute, signings are in order of refresh time" {
-  expect outline(2, one_newer()) == [
+  expect outline(2, newest_due_first()) == [
     (3, 1_000_540, :on_time),
     (0, 1_000_540, :on_time),
     (1, 1_000_600, :on_time),
@@ -198,10 +191,20 @@ test "in a backlog, only the times of on-time signings are shared out" {
   ]
 }
 
-test "a mark changes one second after the refresh time, and one after the grace period" {
-  expect outline(1, [expiring(1_000_600)]) == [(0, 1_000_000, :on_time)]
-  expect outline(1, [expiring(each(1_000_599, 1_000_400))]) == [(0, 1_000_000, :late)]
-  expect outline(1, [expiring(each(1_000_399, 1_000_000))]) == [(0, 1_000_000, :at_risk)]
+// Refusals and failures.
+
+test "a time-to-live that's too long is refused, and takes no room" {
+  expect schedule(1, [unsigned(9_700), unsigned(9_699)]) == Schedule {
+    signings: [
+      Signing {
+        position: 1,
+        time: at(1_000_000),
+        window: window(999_900, 1_000_001, 1_010_000),
+        mark: :unsigned,
+      },
+    ],
+    refusals: [Refusal { position: 0, reason: TtlTooLong { ttl: 9_700, max_ttl: 9_699 } }],
+  }
 }
 
 test "refusals come back in order of position, whatever their signatures" {
@@ -211,6 +214,12 @@ test "refusals come back in order of position, whatever their signatures" {
     Refusal { position: 0, reason: TtlTooLong { ttl: 0xffff_ffff, max_ttl: 9_699 } },
     Refusal { position: 2, reason: TtlTooLong { ttl: 9_700, max_ttl: 9_699 } },
   ]
+}
+
+test "an empty zone has an empty schedule, and a limit of 0 always fails" {
+  expect schedule(1, []) == Schedule { signings: [], refusals: [] }
+  expect schedule(0, []) fails :limit_is_zero
+  expect schedule(0, [unsigned(each(300, 9_700))]) fails :limit_is_zero
 }
 
 test "a schedule's error says why it failed" {

@@ -45,6 +45,8 @@ fn Signer.run(self, seconds: Int) -> List<Signing> {
 
 fn repeated(count: Int, ttl: u32) -> List<u32> { List.filled(count, ttl) }
 
+// Staying on time.
+
 test "a signer that asks every minute is never late, even with no jitter" {
   policy = Policy { validity: 900, max_jitter: each(0, 90), skew: 20, grace: 70 }
   zone = List.filled_by(30, name => RecordSet { owner: [u8(name)], record_type: 1, ttl: 60 })
@@ -77,15 +79,15 @@ test "one long time-to-live doesn't hold up the zone" {
   expect signer.run(100_000).map(signing => signing.mark) == List.filled(653, :on_time)
 }
 
-// Returns four days of signings, in a zone with 20 long times-to-live.
-fn larger_zone(limit: u32) -> List<Signing> {
+// Returns four days of signings, in a zone of 2,020 record sets, 20 with a long time-to-live.
+fn larger_zone_signings(limit: u32) -> List<Signing> {
   ttls = repeated(2_000, hour) + repeated(20, 2 * day)
   Signer.new(three_days, limit, at(1_800_000_000), ttls).run(4 * day)
 }
 
-test "in a larger zone, those that come due again make only as many late" {
+test "in a larger zone, 20 that come due again make just 20 signings late" {
   set_time_limit(120s)
-  made = larger_zone(1)
+  made = larger_zone_signings(1)
   expect made.count(signing => signing.mark == :on_time) == 2_060
   expect made.count(signing => signing.mark == :late) == 20
   expect made.size == 2_080
@@ -106,6 +108,8 @@ test "a few long times-to-live put no signature at risk" (seed: u64, start: Seri
   expect Set.of(made.map(signing => signing.position)).size == ttls.size
 }
 
+// Leaving room for record sets that come due again.
+
 // Returns the minutes in which README.md says that a signer should be able to sign its whole zone.
 fn minutes_of_room(policy: Policy, longest_ttl: u32) -> Int {
   (Int(Planner.new(policy).max_ttl()) + 1 - longest_ttl) / 60
@@ -115,7 +119,8 @@ test "the larger zone is all on time if it leaves room" {
   set_time_limit(120s)
   limit = Int(2_020).ceil_div(minutes_of_room(three_days, 2 * day))
   expect limit == 2
-  expect larger_zone(u32(limit)).map(signing => signing.mark) == List.filled(2_080, :on_time)
+  expect larger_zone_signings(u32(limit)).map(signing => signing.mark)
+    == List.filled(2_080, :on_time)
 }
 
 test "a signer that leaves just enough room is always on time" (seed: u64, start: Serial) {
@@ -133,6 +138,8 @@ test "a signer that leaves just enough room is always on time" (seed: u64, start
   expect made.all(signing => signing.mark == :on_time)
   expect made.size >= 4 * ttls.size
 }
+
+// Retiring a key.
 
 type Key = old_key | next_key
 
@@ -159,7 +166,7 @@ fn signings_while_retiring(cut_off: u32) -> List<Signing> {
 }
 
 // Returns the position, time, mark and key of each of those.
-fn retirement(cut_off: u32) -> List<(Int, Int, Mark, Key)> {
+fn retirement_outline(cut_off: u32) -> List<(Int, Int, Mark, Key)> {
   signings_while_retiring(cut_off).map(signing => {
     (Int(signing.position), Int(signing.time.value), signing.mark, key_for(signing, at(cut_off)))
   })
@@ -173,16 +180,16 @@ fn one_a_minute(start: Int, kept: Int = 0) -> List<(Int, Int, Mark, Key)> {
   })
 }
 
-test "retiring a key whose signatures were cut short" {
-  expect retirement(1_005_000) == one_a_minute(1_003_540)
+test "signatures that were cut short are replaced on time, by the next key" {
+  expect retirement_outline(1_005_000) == one_a_minute(1_003_540)
 }
 
-test "retiring a key a second after its signatures expire" {
-  expect retirement(1_010_001) == one_a_minute(1_008_520)
+test "a cut-off a second after the signatures expire gives them all the next key, on time" {
+  expect retirement_outline(1_010_001) == one_a_minute(1_008_520)
 }
 
-test "changing key part way" {
-  expect retirement(1_019_000) == one_a_minute(1_008_520, kept: 9)
+test "the old key is kept up to the window that expires in the second of the cut-off" {
+  expect retirement_outline(1_019_000) == one_a_minute(1_008_520, kept: 9)
   expect signings_while_retiring(1_019_000)[8].window.expiry == at(1_019_000)
 }
 
