@@ -1,6 +1,6 @@
 // The policies and the shorthand that the tests in this folder share.
 
-import sigwindow { Policy, Serial, Window }
+import sigwindow { Policy, Serial, Signature, Window }
 
 pub const hour = 3_600
 pub const day = 24 * hour
@@ -28,3 +28,9 @@ pub fn counter(time: Int) -> Serial { at(u32(time.floor_mod(wrap))) }
 pub fn window(inception: u32, refresh: u32, expiry: u32) -> Window {
   Window { inception: at(inception), refresh: at(refresh), expiry: at(expiry) }
 }
+
+pub fn signature_of(plan: Window) -> Signature {
+  Signature { inception: plan.inception, expiry: plan.expiry }
+}
+
+pub fn owner_at(position: Int) -> Text { "h{position}.example." }

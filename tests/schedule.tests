@@ -4,7 +4,7 @@ import sigwindow {
   Mark, Planner, RecordSet, Refusal, Schedule, ScheduleError, Serial, Signature, Signing,
   TtlTooLong, record_seed,
 }
-import ./helpers { at, fortnight, small, window, zone_seed }
+import ./helpers { at, fortnight, owner_at, signature_of, small, window, zone_seed }
 
 fn unsigned(ttl: u32 = 300) -> RecordSet {
   RecordSet { owner: "example.".bytes, record_type: 1, ttl }
@@ -17,8 +17,16 @@ fn expiring(expiry: u32, ttl: u32 = 300, inception: u32 = 990_000) -> RecordSet 
   }
 }
 
+// Gives each record set a name of its own.
+fn named(zone: [RecordSet]) -> List<RecordSet> {
+  List.filled_by(zone.size, position => RecordSet {
+    ..zone[position],
+    owner: owner_at(position).bytes,
+  })
+}
+
 fn schedule(limit: u32, zone: [RecordSet], now: u32 = 1_000_000) -> Schedule {
-  Planner.new(small).schedule(at(now), 0, limit, zone)
+  Planner.new(small).schedule(at(now), zone_seed, limit, zone)
 }
 
 // Returns each signing's position, time and mark.
@@ -49,6 +57,15 @@ test "a present signature's refresh time goes by today's time-to-live" {
 test "a signature that spans 2^31 seconds counts as unsigned" {
   expect outline(1, [expiring(2_148_473_648)]) == [(0, 1_000_000, :unsigned)]
   expect outline(1, [expiring(2_148_473_647)]) == [(0, 2_148_473_020, :on_time)]
+}
+
+test "a clock that's set back a second makes a new signature unsigned, though it isn't due" {
+  plan = Planner.new(small).plan(at(1_000_000), 300, record_seed(zone_seed, owner_at(0), 1))
+  expect not plan.is_due(at(999_999))
+
+  zone = named([RecordSet { ..unsigned(), signature: signature_of(plan) }])
+  expect outline(1, zone, now: 999_999) == [(0, 999_999, :unsigned)]
+  expect outline(1, zone, now: 1_000_000) == [(0, 1_009_360, :on_time)]
 }
 
 test "a mark changes one second after the refresh time, and one after the grace period" {
@@ -89,6 +106,18 @@ test "a backlog is signed without a pause, with the unsigned first" {
   ]
 }
 
+test "the unsigned go first, even if a signature expires while they're signed" {
+  zone = named([expiring(1_005_000)] + List.filled(20, unsigned()))
+  first = List.filled_by(20, rank => (rank + 1, u32(1_004_000 + 60 * rank), Mark.unsigned))
+  expect outline(1, zone, now: 1_004_000) == first + [(0, 1_005_200, :at_risk)]
+}
+
+test "asking off the minute can make a signing late that was on time" {
+  zone = named(List.filled(2, expiring(1_005_000)))
+  expect outline(1, zone, now: 1_004_280) == [(0, 1_004_340, :on_time), (1, 1_004_400, :on_time)]
+  expect outline(1, zone, now: 1_004_341) == [(0, 1_004_341, :on_time), (1, 1_004_401, :late)]
+}
+
 test "refresh times keep their order across the wrap" {
   zone = [expiring(660, inception: 4_294_960_000), expiring(570, inception: 4_294_960_000)]
   expect schedule(1, zone, now: 4_294_967_236).signings == [
@@ -118,9 +147,9 @@ test "a limit evens out 20,000 record sets, and signs each at most 127 seconds e
   now = at(1_800_000_000)
   var zone = List<RecordSet>(), refresh_times = List<Serial>()
   for row in 0..20_000 {
-    owner = "h{row}.example."
+    owner = owner_at(row)
     plan = planner.plan(now, 300, record_seed(zone_seed, owner, 1))
-    signature = Signature { inception: plan.inception, expiry: plan.expiry }
+    signature = signature_of(plan)
     zone.push(RecordSet { owner: owner.bytes, record_type: 1, ttl: 300, signature })
     refresh_times.push(plan.refresh)
   }
@@ -160,6 +189,25 @@ test "the oldest goes early, though a newer one is due first" {
 
   expect schedule(1, newest_due_first()).signings[2].window
     == window(1_000_440, 1_003_040, 1_010_540)
+}
+
+test "one second of age decides which goes early" {
+  others = List.filled(3, expiring(1_001_200))
+  as_old = named(others + [expiring(1_008_040, ttl: 7_200)])
+  expect outline(1, as_old) == [
+    (3, 1_000_420, :on_time),
+    (0, 1_000_480, :on_time),
+    (1, 1_000_540, :on_time),
+    (2, 1_000_600, :on_time),
+  ]
+
+  newer = named(others + [expiring(1_008_040, ttl: 7_200, inception: 990_001)])
+  expect outline(1, newer) == [
+    (0, 1_000_420, :on_time),
+    (1, 1_000_480, :on_time),
+    (3, 1_000_540, :on_time),
+    (2, 1_000_600, :on_time),
+  ]
 }
 
 test "within a minute, signings are in order of refresh time" {

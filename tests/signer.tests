@@ -2,16 +2,10 @@
 // their windows.
 
 import random
-import sigwindow {
-  Mark, Planner, Policy, RecordSet, Serial, Signature, Signing, Window, record_seed,
-}
-import ./helpers { at, counter, day, hour, small, wrap, zone_seed }
+import sigwindow { Mark, Planner, Policy, RecordSet, Serial, Signing, record_seed }
+import ./helpers { at, counter, day, hour, owner_at, signature_of, small, wrap, zone_seed }
 
 const three_days = Policy { validity: 3 * day, max_jitter: hour, skew: hour, grace: hour }
-
-fn signature_of(window: Window) -> Signature {
-  Signature { inception: window.inception, expiry: window.expiry }
-}
 
 data Signer { planner: Planner, limit: u32, start: Serial, zone: List<RecordSet> }
 
@@ -20,7 +14,7 @@ fn Signer.new(policy: Policy, limit: u32, start: Serial, ttls: [u32]) -> Signer 
   planner = Planner.new(policy)
   var zone = List<RecordSet>()
   for position, ttl in ttls {
-    owner = "h{position}.example."
+    owner = owner_at(position)
     signature = signature_of(planner.plan(start, ttl, record_seed(zone_seed, owner, 1)))
     zone.push(RecordSet { owner: owner.bytes, record_type: 1, ttl, signature })
   }
@@ -44,6 +38,16 @@ fn Signer.run(self, seconds: Int) -> List<Signing> {
 }
 
 fn repeated(count: Int, ttl: u32) -> List<u32> { List.filled(count, ttl) }
+
+// Returns each signing's position, time and mark.
+fn outline(signings: [Signing]) -> List<(Int, Int, Mark)> {
+  signings.map(signing => (Int(signing.position), Int(signing.time.value), signing.mark))
+}
+
+// The outline of positions 0 onward being signed in order and on time, one a minute from `start`.
+fn one_a_minute(count: Int, start: Int) -> List<(Int, Int, Mark)> {
+  List.filled_by(count, position => (Int(position), start + 60 * position, Mark.on_time))
+}
 
 // Staying on time.
 
@@ -77,6 +81,19 @@ test "one long time-to-live doesn't hold up the zone" {
     == [1_002_460, 1_004_920, 1_007_380, 1_009_840]
   expect made.map(signing => signing.mark) == List.filled(64, :on_time)
   expect signer.run(100_000).map(signing => signing.mark) == List.filled(653, :on_time)
+}
+
+test "the longest time-to-live is signed again in every minute, late" {
+  var signer = Signer.new(small, 1, at(1_000_000), [9_699])
+  signer.zone[0].signature = none
+  expect outline(signer.run(300)) == [
+    (0, 1_000_000, :unsigned),
+    (0, 1_000_060, :late),
+    (0, 1_000_120, :late),
+    (0, 1_000_180, :late),
+    (0, 1_000_240, :late),
+    (0, 1_000_300, :late),
+  ]
 }
 
 // Returns four days of signings, in a zone of 2,020 record sets, 20 with a long time-to-live.
@@ -139,6 +156,19 @@ test "a signer that leaves just enough room is always on time" (seed: u64, start
   expect made.size >= 4 * ttls.size
 }
 
+test "a long time-to-live that has a call of its own leaves both calls on time" {
+  crowd = Signer.new(small, 1, at(1_000_000), repeated(60, 300))
+  expect outline(crowd.run(11_000)) == one_a_minute(60, 1_005_820)
+
+  long = Signer.new(small, 1, at(1_000_000), [7_200])
+  expect outline(long.run(11_000)) == [
+    (0, 1_002_460, :on_time),
+    (0, 1_004_920, :on_time),
+    (0, 1_007_380, :on_time),
+    (0, 1_009_840, :on_time),
+  ]
+}
+
 // Retiring a key.
 
 type Key = old_key | next_key
@@ -161,36 +191,41 @@ fn Signer.cut_short(self, cut_off: Serial) -> Signer {
 }
 
 // Returns the signings of 15 record sets, each of which starts with its plan for the cut-off.
-fn signings_while_retiring(cut_off: u32) -> List<Signing> {
-  Signer.new(small, 1, at(1_000_000), repeated(15, 300)).cut_short(at(cut_off)).run(11_000)
+fn signings_while_retiring(cut_off: u32, start: u32 = 1_000_000) -> List<Signing> {
+  Signer.new(small, 1, at(start), repeated(15, 300)).cut_short(at(cut_off)).run(11_000)
 }
 
-// Returns the position, time, mark and key of each of those.
-fn retirement_outline(cut_off: u32) -> List<(Int, Int, Mark, Key)> {
-  signings_while_retiring(cut_off).map(signing => {
-    (Int(signing.position), Int(signing.time.value), signing.mark, key_for(signing, at(cut_off)))
-  })
-}
-
-// All 15 are on time, one a minute from `start`, and the first `kept` have the old key.
-fn one_a_minute(start: Int, kept: Int = 0) -> List<(Int, Int, Mark, Key)> {
-  List.filled_by(15, position => {
-    key: Key = if position < kept { :old_key } else { :next_key }
-    (Int(position), start + 60 * position, Mark.on_time, key)
-  })
+// Expects the first `count` of the signings to use the old key, and the rest the next one.
+fn expect_old_key_for(count: Int, signings: [Signing], cut_off: u32) {
+  for rank, signing in signings {
+    expect key_for(signing, at(cut_off)) == if rank < count { :old_key } else { :next_key }
+  }
 }
 
 test "signatures that were cut short are replaced on time, by the next key" {
-  expect retirement_outline(1_005_000) == one_a_minute(1_003_540)
+  made = signings_while_retiring(cut_off: 1_005_000)
+  expect outline(made) == one_a_minute(15, 1_003_540)
+  expect_old_key_for(0, made, cut_off: 1_005_000)
 }
 
 test "a cut-off a second after the signatures expire gives them all the next key, on time" {
-  expect retirement_outline(1_010_001) == one_a_minute(1_008_520)
+  made = signings_while_retiring(cut_off: 1_010_001)
+  expect outline(made) == one_a_minute(15, 1_008_520)
+  expect_old_key_for(0, made, cut_off: 1_010_001)
 }
 
 test "the old key is kept up to the window that expires in the second of the cut-off" {
-  expect retirement_outline(1_019_000) == one_a_minute(1_008_520, kept: 9)
-  expect signings_while_retiring(1_019_000)[8].window.expiry == at(1_019_000)
+  made = signings_while_retiring(cut_off: 1_019_000)
+  expect outline(made) == one_a_minute(15, 1_008_520)
+  expect_old_key_for(9, made, cut_off: 1_019_000)
+  expect made[8].window.expiry == at(1_019_000)
+}
+
+test "the key changes at the same signing when the cut-off is on the wrap" {
+  made = signings_while_retiring(cut_off: 0, start: 4_294_948_296)
+  expect outline(made) == one_a_minute(15, 4_294_956_816)
+  expect_old_key_for(9, made, cut_off: 0)
+  expect made[7..10].map(signing => signing.window.expiry.value) == [4_294_967_236, 0, 60]
 }
 
 test "the old key makes just the signatures that end by its cut-off" (seed: u64, start: Serial) {
