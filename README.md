@@ -13,13 +13,21 @@ const zone_seed = 2027  // Pick one for each zone, and keep it.
 fn main() {
   policy = Policy { validity: 14 * day, max_jitter: 12 * hour, skew: hour, grace: 3 * day }
   planner = Planner.new(policy)
+  now = Serial { value: 1_800_000_000 }  // A real signer uses Serial.at(Clock.now()).
 
   // Each record set needs its own seed, or they'd all come due together. Type 1 is A.
   seed = record_seed(zone_seed, "www.example.", 1)
-  plan = planner.plan(Serial.at(Clock.now()), ttl: 300, seed: seed)
+  plan = planner.plan(now, ttl: 300, seed: seed)
   Console.print("sign from {plan.inception.value} to {plan.expiry.value}")
   Console.print("sign again at {plan.refresh.value}")
 }
+```
+
+It prints:
+
+```text
+sign from 1799996400 to 1801188042
+sign again at 1800924942
 ```
 
 demo/main.stet plans a small zone across the wrap, and rolls its keys. Run it with `stet run demo/main.stet`.

@@ -1,66 +1,51 @@
 #!/bin/sh
 # A program that imports the package can ban the opt-out, and still make ordinary plans.
 set -e
+. test/project.sh
 
-package=$PWD
-work=$(mktemp -d)
-trap 'rm -rf "$work"' EXIT
-cd "$work"
-mkdir src
-head -n 1 "$package/package.stet" > package.stet
-stet add "$package" dns/sigwindow
-cp package.stet unlimited
-
-# Builds a program that calls the method $1, under the limit $2.
-build() {
-  cat > src/main.stet <<END
+# Writes the file $1, which calls the method $2 from a function with the `uses` list $3, if any.
+# A file in hosted/ is built as a C library. Any other is built as a command, and run.
+try_method() {
+  mkdir -p "$(dirname "$1")"
+  cat > "$1" <<END
 import dns/sigwindow { Planner, Policy, Serial }
 
-fn main() {
+fn plan_refresh() -> u32 ${3:+$3 }{
   planner = Planner.new(Policy { validity: 7_200, max_jitter: 0, skew: 300, grace: 600 })
-  Console.print("{planner.$1(Serial { value: 0 }, 60, 0).refresh.value}")
+  planner.$2(Serial { value: 0 }, 60, 0).refresh.value
 }
+
 END
-  { cat unlimited; printf '\nlimits\n  %s\n' "$2"; } > package.stet
-  stet build src/main.stet --dev -o program
-}
-
-build plan_despite_ttl 'may run nothing'
-test "$(./program)" = 6240
-
-for banned in 'dns/sigwindow.Planner.plan_despite_ttl' 'other opt-outs'; do
-  build plan "nobody may use $banned"
-  test "$(./program)" = 6240
-
-  if build plan_despite_ttl "nobody may use $banned" > log 2>&1; then
-    echo "the opt-out was built, despite a ban on $banned"
-    exit 1
+  if [ "$(dirname "$1")" = hosted ]; then
+    echo 'export fn refresh() -> u32 { plan_refresh() catch _ { 0 } }' >> "$1"
+    stet build "$1" --lib c -o library
+  else
+    echo 'fn main() { Console.print("{plan_refresh()}") }' >> "$1"
+    build_program "$1" && test "$(./program)" = 6240
   fi
-  grep 'src/main.stet.*over-limits.*plan_despite_ttl' log
-done
-
-# Builds a program that calls the method $1 from a function which says that it uses nothing.
-build_undeclared() {
-  cat > src/main.stet <<END
-import dns/sigwindow { Planner, Policy, Serial }
-
-fn refresh() -> u32 uses nothing {
-  planner = Planner.new(Policy { validity: 7_200, max_jitter: 0, skew: 300, grace: 600 })
-  planner.$1(Serial { value: 0 }, 60, 0).refresh.value
 }
 
-fn main() { Console.print("{refresh()}") }
-END
-  cp unlimited package.stet
-  stet build src/main.stet --dev -o program
+# Expects the opt-out to stop the build of the file $1 with the error $2, and `plan` not to.
+allows_only_plan() {
+  fails_with "^$1:.*$2" try_method "$1" plan_despite_ttl "$3"
+  try_method "$1" plan "$3"
 }
 
 # Even with no ban, the opt-out can't hide behind a list that leaves it out.
-build_undeclared plan
-test "$(./program)" = 6240
+allows_only_plan src/main.stet 'error.*plan_despite_ttl' 'uses nothing'
 
-if build_undeclared plan_despite_ttl > log 2>&1; then
-  echo "the opt-out was built in a function that uses nothing"
-  exit 1
-fi
-grep 'src/main.stet.*error.*plan_despite_ttl' log
+# Limits that don't mention it allow it.
+set_limits 'limits
+  may run nothing'
+try_method src/main.stet plan_despite_ttl
+
+# A ban on opt-outs in general covers it.
+set_limits 'limits
+  nobody may use other opt-outs'
+allows_only_plan src/main.stet 'over-limits.*plan_despite_ttl'
+
+# README.md's ban holds for whatever the project builds, wherever its file is.
+set_limits "$readme_ban"
+for file in src/main.stet src/roll/main.stet tools/roll.stet hosted/signer.stet; do
+  allows_only_plan "$file" 'over-limits.*plan_despite_ttl, which nobody may use'
+done

@@ -1,14 +1,7 @@
 #!/bin/sh
 # A program that imports the package can't get round what its proofs take for granted.
 set -e
-
-package=$PWD
-work=$(mktemp -d)
-trap 'rm -rf "$work"' EXIT
-cd "$work"
-mkdir src
-head -n 1 "$package/package.stet" > package.stet
-stet add "$package" dns/sigwindow
+. test/project.sh
 
 # Builds a program that has the statement $1 on line 7.
 build() {
@@ -23,26 +16,18 @@ fn main() {
   Console.print("{planner.plan(now, 60, 0).is_due(now)}")
 }
 END
-  stet build src/main.stet --dev -o program
+  build_program
 }
 
 # Expects the statement $1 to stop the build, with the error $2.
 is_rejected() {
-  if build "$1" > log 2>&1; then
-    echo "this was built: $1"
-    exit 1
-  fi
-  grep "src/main.stet:7:.*error: $2" log
+  fails_with "src/main.stet:7:.*error: $2" build "$1"
 }
 
 # Expects the statement $1 to stop the program, on the caller's own line.
 is_stopped() {
   build "$1"
-  if ./program > log 2>&1; then
-    echo "this ran: $1"
-    exit 1
-  fi
-  grep 'stopped: Where at src/main.stet:7' log
+  fails_with 'stopped: Where at src/main.stet:7' ./program
 }
 
 build 'planner = Planner.new(planner.policy)'
