@@ -9,28 +9,29 @@ const minute = 60
 pub type Limit = u32 where it > 0
 
 // The seconds until a present signature's refresh time, which are negative if that's past.
-pub type Deadline = Int where -max_span <= it <= max_span
+pub type RefreshTime = Int where -max_span <= it <= max_span
 
 // A record set that's waiting to be signed. `age` is the seconds since its present signature's
-// inception. If it's unsigned, it has no deadline, and its age is 0.
-pub data Job { position: Size, deadline: Deadline?, age: Span }
+// inception. If it's unsigned, it has no refresh time, and its age is 0.
+pub data Job { position: Size, refresh: RefreshTime?, age: Span }
 
-// Puts the unsigned first, and then the rest by deadline. Ties go by position.
+// Puts the unsigned first, and then the rest by refresh time. Ties go by position.
 pub fn put_in_order(edit jobs: [Job]) {
   claim is_permutation(jobs, old jobs)
   claim jobs.sorted(goes_before)
 
-  jobs.sort_by(job => (job.urgency(), job.position))
+  jobs.sort_by(job => job.order_key())
 }
 
-fn Job.urgency(self) -> Int { @deadline else Int.min_value() }
+// An unsigned job sorts as if its refresh time were before any other.
+fn Job.order_key(self) -> (Int, Size) { (@refresh else Int.min_value(), @position) }
 
 // Says whether a signer that never paused would start the last of `count` jobs at a time that can
-// still be compared with now.
+// still be compared with now. With no jobs there is no last one, so they fit.
 pub fn can_fit(count: Size, limit: Limit) -> Bool {
   claim result == (count == 0 or turn(count - 1, limit) < 1 << 31)
 
-  (count - 1) / limit <= max_span / minute
+  count == 0 or (count - 1) / limit <= max_span / minute
 }
 
 // Returns the seconds until each signing, if the jobs were signed in the order that's given.
@@ -38,16 +39,14 @@ pub fn waits(jobs: [Job], limit: Limit) -> List<Span> {
   require can_fit(jobs.size, limit)
 
   claim result.size == jobs.size
-  claim every rank, job in jobs { has_its_time(result, rank, job.deadline, limit) }
+  claim every rank, job in jobs { has_its_time(result, rank, job, limit) }
   claim every rank in 0..jobs.size { leaves_room(result, rank, limit) }
 
   // A job has to leave room for those after it, so they're placed first.
   var waits = List<Span>.filled(jobs.size, 0)
   for rank, job in reverse jobs {
     // A job's time depends only on those after it, so once it's placed it stays right.
-    invariant every done in rank..jobs.size {
-      has_its_time(waits, done, jobs[done].deadline, limit)
-    }
+    invariant every done in rank..jobs.size { has_its_time(waits, done, jobs[done], limit) }
 
     invariant every done in rank..jobs.size { leaves_room(waits, done, limit) }
 
@@ -55,8 +54,8 @@ pub fn waits(jobs: [Job], limit: Limit) -> List<Span> {
     prove turn(rank + 1, limit) >= turn(rank, limit)
 
     var wait = rank / limit * minute  // This is its turn if the signer never pauses.
-    if job.deadline is some(deadline) and wait <= deadline {
-      wait = deadline / minute * minute
+    if job.refresh is some(refresh) and wait <= refresh {
+      wait = refresh / minute * minute
       if waits.get(rank + 1) is some(next) { wait = min(wait, next) }
 
       // If it shared a minute with the job that's `limit` places on, that minute would be too full.
@@ -71,10 +70,11 @@ pub fn waits(jobs: [Job], limit: Limit) -> List<Span> {
 
 // Takes jobs that are in order, with their waits, and moves each job to the wait that it's to have.
 // Those that are on time share out their waits, so that it's the oldest signatures that go early.
-// Going by deadline alone, a job with a short life would be first again as soon as it was signed.
+// Going by refresh time alone, a job with a short life would be first again as soon as it was
+// signed.
 pub fn share_out(edit jobs: List<Job>, waits: [Span]) {
   require waits.size == jobs.size
-  proved require are_in_order(jobs) and never_fall(waits) and jobs.all_distinct(job => job.position)
+  proved require is_queue(jobs) and never_fall(waits) and jobs.all_distinct(job => job.position)
 
   claim is_shared_out(jobs, old jobs, waits)
 
@@ -85,7 +85,7 @@ pub fn share_out(edit jobs: List<Job>, waits: [Span]) {
 // Gives each wait, latest first, to the newest job that has none yet and can wait that long.
 fn give_latest_to_newest(edit jobs: List<Job>, waits: [Span]) {
   require waits.size == jobs.size
-  proved require are_in_order(jobs) and never_fall(waits)
+  proved require is_queue(jobs) and never_fall(waits)
 
   claim is_permutation(jobs, old jobs) and jobs.size == waits.size
   claim every rank, job in jobs { may_stand_in(job, (old jobs)[rank], waits[rank]) }
@@ -141,13 +141,13 @@ fn give_latest_to_newest(edit jobs: List<Job>, waits: [Span]) {
   }
 }
 
-fn Job.can_wait(self, wait: Span) -> Bool { @deadline is some(due) and wait <= due }
+fn Job.can_wait(self, wait: Span) -> Bool { @refresh is some(refresh) and wait <= refresh }
 
 // Of two that are the same age, the one that's later in order counts as the newer.
 fn is_newer(a: Job, b: Job) -> Bool {
   claim result == (a.age < b.age or (a.age == b.age and goes_before(b, a)))
 
-  (a.age, b.urgency(), b.position) < (b.age, a.urgency(), a.position)
+  if a.age == b.age { a.order_key() > b.order_key() } else { a.age < b.age }
 }
 
 // Puts each minute's jobs back in order. Only those that are on time have moved, and they come last
@@ -201,13 +201,13 @@ pub spec fn leaves_room(waits: [Int], rank: Int, limit: Limit) -> Bool {
 
 // A job that's unsigned, or whose turn is too late, is signed in its turn. Any other is on time,
 // and a minute later it would be late, out of order or over the limit.
-pub spec fn has_its_time(waits: [Int], rank: Int, deadline: Int?, limit: Limit) -> Bool {
+pub spec fn has_its_time(waits: [Int], rank: Int, job: Job, limit: Limit) -> Bool {
   require 0 <= rank < waits.size
 
-  if deadline is some(due) and turn(rank, limit) <= due {
+  if job.refresh is some(refresh) and turn(rank, limit) <= refresh {
     later = waits[rank] + 60
-    waits[rank] <= due
-      and (later > due
+    waits[rank] <= refresh
+      and (later > refresh
         or (rank + 1 < waits.size and later > waits[rank + 1])
         or (rank + limit < waits.size and later == waits[rank + limit]))
   } else {
@@ -216,12 +216,13 @@ pub spec fn has_its_time(waits: [Int], rank: Int, deadline: Int?, limit: Limit) 
 }
 
 pub spec fn goes_before(a: Job, b: Job) -> Bool {
-  if a.deadline == b.deadline { return a.position < b.position }
-  first = a.deadline else return true
-  b.deadline is some(second) and first < second
+  if a.refresh == b.refresh { return a.position < b.position }
+  first = a.refresh else return true
+  b.refresh is some(second) and first < second
 }
 
-pub spec fn are_in_order(jobs: [Job]) -> Bool {
+// A queue has its jobs in order, and no job twice.
+pub spec fn is_queue(jobs: [Job]) -> Bool {
   every later in 0..jobs.size {
     every earlier in 0..later { goes_before(jobs[earlier], jobs[later]) }
   }
@@ -235,7 +236,7 @@ pub spec fn never_fall(waits: [Int]) -> Bool {
 
 // `queue` has the jobs in order, which decides the waits, and `listed` has them as they're signed.
 pub spec fn is_timetable(listed: [Job], queue: [Job], waits: [Int], limit: Limit) -> Bool {
-  are_in_order(queue) and is_paced(queue, waits, limit) and is_shared_out(listed, queue, waits)
+  is_queue(queue) and is_paced(queue, waits, limit) and is_shared_out(listed, queue, waits)
 }
 
 // With the jobs in the order of `queue`, each would have its wait, and leave room for the rest.
@@ -243,7 +244,7 @@ pub spec fn is_paced(queue: [Job], waits: [Int], limit: Limit) -> Bool {
   queue.size == waits.size and every rank, job in queue {
     waits[rank] < 1 << 31
       and leaves_room(waits, rank, limit)
-      and has_its_time(waits, rank, job.deadline, limit)
+      and has_its_time(waits, rank, job, limit)
   }
 }
 
@@ -272,7 +273,9 @@ pub spec fn is_listed(jobs: [Job], waits: [Int], unsorted: Int) -> Bool {
   }
 }
 
-pub spec fn is_on_time(job: Job, wait: Int) -> Bool { job.deadline is some(due) and wait <= due }
+pub spec fn is_on_time(job: Job, wait: Int) -> Bool {
+  job.refresh is some(refresh) and wait <= refresh
+}
 
 // A wait that was on time for its `holder` goes to a job that it's on time for. Any other is kept.
 pub spec fn may_stand_in(job: Job, holder: Job, wait: Int) -> Bool {

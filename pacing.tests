@@ -1,19 +1,19 @@
-fn jobs_with(deadlines: [Deadline?]) -> List<Job> {
-  List.filled_by(deadlines.size, position => Job {
+fn jobs_with(refresh_times: [RefreshTime?]) -> List<Job> {
+  List.filled_by(refresh_times.size, position => Job {
     position,
-    deadline: deadlines[position],
+    refresh: refresh_times[position],
     age: 0,
   })
 }
 
-test "the unsigned come first, then the earliest deadline, and ties go by position" {
+test "the unsigned come first, then the earliest refresh time, and ties go by position" {
   var jobs = jobs_with([61, none, max_span, 60, -max_span, 61, none])
   if each(true, false) { jobs.reverse() }
   put_in_order(edit jobs)
   expect jobs.map(job => job.position) == [1, 6, 4, 3, 0, 5, 2]
 }
 
-test "a job waits for the last minute that starts by its deadline" {
+test "a job waits for the last minute that starts by its refresh time" {
   expect waits(jobs_with([0, 59, 60, 119, 120]), 10) == [0, 0, 60, 60, 120]
   expect waits(jobs_with([max_span]), 1) == [2_147_483_640]
 }

@@ -476,20 +476,20 @@ proof fn is_signed_if_accepted(request: Request, position: Size) {
 }
 
 // The rules for times leave no choice.
-proof fn has_one_pace(a: [Int], b: [Int], deadlines: [Int?], limit: Limit, from: Int) {
-  require a.size == deadlines.size and b.size == deadlines.size and 0 <= from <= a.size
-  require every rank, deadline in deadlines {
+proof fn has_one_pace(a: [Int], b: [Int], queue: [Job], limit: Limit, from: Int) {
+  require a.size == queue.size and b.size == queue.size and 0 <= from <= a.size
+  require every rank, job in queue {
     pacing.leaves_room(a, rank, limit)
-      and pacing.has_its_time(a, rank, deadline, limit)
+      and pacing.has_its_time(a, rank, job, limit)
       and pacing.leaves_room(b, rank, limit)
-      and pacing.has_its_time(b, rank, deadline, limit)
+      and pacing.has_its_time(b, rank, job, limit)
   }
 
   decreases a.size - from
 
   claim every rank in from..a.size { a[rank] == b[rank] }
 
-  if from < a.size { has_one_pace(a, b, deadlines, limit, from + 1) }
+  if from < a.size { has_one_pace(a, b, queue, limit, from + 1) }
 }
 
 // The rules leave no choice of who's signed when.
@@ -511,7 +511,7 @@ proof fn has_one_timetable(
   prove every job in a_queue { b_queue.has(job) }
 
   same_members_sorted(a_queue, b_queue, pacing.goes_before)
-  has_one_pace(a_waits, b_waits, a_queue.map(job => job.deadline), limit, 0)
+  has_one_pace(a_waits, b_waits, a_queue, limit, 0)
   prove a_waits == b_waits
   prove pacing.never_fall(a_waits)
   has_one_listing(a, b, a_queue, a_waits, 0)

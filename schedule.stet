@@ -125,7 +125,7 @@ pub fn Planner.schedule(
       position: job.position,
       time,
       window: @window(time, records.ttl, seed),
-      mark: mark_for(job.deadline, waits[rank], @policy.grace),
+      mark: mark_for(job.refresh, waits[rank], @policy.grace),
     })
   }
 
@@ -139,19 +139,19 @@ pub fn Planner.schedule(
 fn Planner.job(self, now: Serial, position: Size, records: RecordSet) -> Job {
   require records.ttl <= @max_ttl()
 
-  claim result.deadline == refresh_in(records, @policy, now)
+  claim result.refresh == refresh_in(records, @policy, now)
 
   if records.signature is some(present)
       and present.usable_for(now, @policy.skew) is some(left)
       and present.inception.seconds_until(now) is some(age) {
-    Job { position, deadline: left - @policy.skew - records.ttl - @policy.grace, age }
+    Job { position, refresh: left - @policy.skew - records.ttl - @policy.grace, age }
   } else {
-    Job { position, deadline: none, age: 0 }
+    Job { position, refresh: none, age: 0 }
   }
 }
 
-fn mark_for(deadline: Deadline?, wait: Span, grace: u32) -> Mark {
-  overdue = wait - (deadline else return :unsigned)
+fn mark_for(refresh: RefreshTime?, wait: Span, grace: u32) -> Mark {
+  overdue = wait - (refresh else return :unsigned)
   if overdue <= 0 { :on_time } else if overdue <= grace { :late } else { :at_risk }
 }
 
@@ -171,17 +171,17 @@ internal spec fn refresh_in(records: RecordSet, policy: Policy, now: Serial) -> 
 }
 
 internal spec fn job_for(position: Size, policy: Policy, now: Serial, zone: [RecordSet]) -> Job {
-  unsigned = Job { position, deadline: none, age: 0 }
+  unsigned = Job { position, refresh: none, age: 0 }
   records = zone.get(position) else return unsigned
   present = records.signature else return unsigned
   refresh = refresh_in(records, policy, now) else return unsigned
-  Job { position, deadline: Deadline.of(refresh), age: elapsed(present.inception, now) }
+  Job { position, refresh: RefreshTime.of(refresh), age: elapsed(present.inception, now) }
 }
 
 spec fn is_job_for(job: Job, policy: Policy, now: Serial, zone: [RecordSet]) -> Bool {
   job.position < zone.size
     and has_room(policy, zone[job.position].ttl)
-    and job.deadline == refresh_in(zone[job.position], policy, now)
+    and job.refresh == refresh_in(zone[job.position], policy, now)
     and job == job_for(job.position, policy, now, zone)
 }
 

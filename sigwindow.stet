@@ -9,7 +9,7 @@ must not panic
 must terminate
 
 import ./jitter
-import ./pacing { Deadline, Job, Limit }
+import ./pacing { Job, RefreshTime }
 import ./serial_time { max_span }
 import ./signature
 import ./window
