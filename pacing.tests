@@ -14,24 +14,25 @@ test "the unsigned come first, then the earliest refresh time, and ties go by po
 }
 
 test "a job waits for the last minute that starts by its refresh time" {
-  expect waits(jobs_with([0, 59, 60, 119, 120]), 10) == [0, 0, 60, 60, 120]
-  expect waits(jobs_with([max_span]), 1) == [2_147_483_640]
+  expect reserve_times(jobs_with([0, 59, 60, 119, 120]), 10) == [0, 0, 60, 60, 120]
+  expect reserve_times(jobs_with([max_span]), 1) == [2_147_483_640]
 }
 
 test "a crowded minute spills earlier, and pushes the jobs before it too" {
-  expect waits(jobs_with([200, 550, 600, 600, 600, 600]), 2) == [180, 480, 540, 540, 600, 600]
+  expect reserve_times(jobs_with([200, 550, 600, 600, 600, 600]), 2)
+    == [180, 480, 540, 540, 600, 600]
 }
 
 test "unsigned and overdue jobs are signed without a pause" {
-  expect waits(jobs_with([none, none, none, -5, 119, 900]), 2) == [0, 0, 60, 60, 120, 900]
+  expect reserve_times(jobs_with([none, none, none, -5, 119, 900]), 2) == [0, 0, 60, 60, 120, 900]
 }
 
 test "a job that can't be on time keeps those before it from waiting" {
-  expect waits(jobs_with([130, 130, 130, 130, 600]), 1) == [0, 60, 120, 180, 600]
+  expect reserve_times(jobs_with([130, 130, 130, 130, 600]), 1) == [0, 60, 120, 180, 600]
 }
 
 test "the greatest limit leaves room for everything" {
-  expect waits(jobs_with([none, none, 600, 600]), 0xffff_ffff) == [0, 0, 600, 600]
+  expect reserve_times(jobs_with([none, none, 600, 600]), 0xffff_ffff) == [0, 0, 600, 600]
 }
 
 // Minute 35,791,394 is the last one that starts less than 2^31 seconds from now.

@@ -92,16 +92,8 @@ pub fn Planner.schedule(
   }
 
   if not pacing.can_fit(jobs.size, limit) { fail :backlog_too_long }
-  pacing.put_in_order(edit jobs)
-  prove every later in 0..jobs.size {
-    every earlier in 0..later { pacing.goes_before(jobs[earlier], jobs[later]) }
-  }
-
-  waits = pacing.waits(jobs, limit)
   spec queue = jobs
-  prove pacing.never_fall(waits)
-  pacing.share_out(edit jobs, waits)
-  prove pacing.is_timetable(jobs, queue, waits, limit)
+  waits = pacing.make_timetable(edit jobs, limit)
   prove every job in jobs { is_job_for(job, @policy, now, record_sets) }
   prove every at in 0..record_sets.size {
     jobs.count(job => job.position == at) == queue.count(job => job.position == at)
