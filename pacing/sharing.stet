@@ -22,7 +22,8 @@ pub spec fn is_shared_out(listed: [Job], queue: [Job], waits: [Int]) -> Bool {
     and queue.size == waits.size
     and is_permutation(listed, queue)
     and (every rank, job in listed { may_stand_in(job, queue[rank], waits[rank]) })
-    and is_listed(listed, waits, listed.size)
+    and has_oldest_first(listed, waits)
+    and has_each_minute_in_order(listed, waits)
 }
 
 // A wait that was on time for its `holder` goes to a job that it's on time for. Any other is kept.
@@ -30,18 +31,11 @@ pub spec fn may_stand_in(job: Job, holder: Job, wait: Int) -> Bool {
   if is_on_time(holder, wait) { is_on_time(job, wait) } else { job == holder }
 }
 
-// The oldest have the earlier minutes, and each minute's jobs are in order. From the rank
-// `unsorted` on, those that are on time only have to come last in their minute.
-pub spec fn is_listed(jobs: [Job], waits: [Int], unsorted: Int) -> Bool {
+// Of two jobs in different minutes, the older has the earlier one, unless the newer couldn't wait.
+spec fn has_oldest_first(jobs: [Job], waits: [Int]) -> Bool {
   jobs.size == waits.size and every later in 0..jobs.size {
     every earlier in 0..later {
-      if waits[earlier] != waits[later] {
-        is_fair(jobs[earlier], jobs[later], waits[later])
-      } else if earlier >= unsorted and is_on_time(jobs[earlier], waits[earlier]) {
-        is_on_time(jobs[later], waits[later])
-      } else {
-        goes_before(jobs[earlier], jobs[later])
-      }
+      if waits[earlier] != waits[later] { is_fair(jobs[earlier], jobs[later], waits[later]) }
     }
   }
 }
@@ -52,6 +46,14 @@ pub spec fn is_fair(earlier: Job, later: Job, wait: Int) -> Bool {
   not is_on_time(earlier, wait)
     or earlier.age > later.age
     or (earlier.age == later.age and not goes_before(later, earlier))
+}
+
+spec fn has_each_minute_in_order(jobs: [Job], waits: [Int]) -> Bool {
+  jobs.size == waits.size and every later in 0..jobs.size {
+    every earlier in 0..later {
+      if waits[earlier] == waits[later] { goes_before(jobs[earlier], jobs[later]) }
+    }
+  }
 }
 
 // Gives each wait, latest first, to the newest job that has none yet and can wait that long.
@@ -120,16 +122,16 @@ fn is_newer(a: Job, b: Job) -> Bool {
   if a.age == b.age { a.order_key() > b.order_key() } else { a.age < b.age }
 }
 
-// Puts each minute's jobs back in order. Only those that are on time have moved, and they come last
-// in their minute.
+// Puts each minute's jobs back in order. Only those that are on time have moved, so only they
+// need sorting.
 fn order_each_minute(edit jobs: List<Job>, waits: [Span]) {
   require waits.size == jobs.size
   proved require never_fall(waits) and jobs.all_distinct(job => job.position)
-  proved require is_listed(jobs, waits, 0)
+  proved require has_oldest_first(jobs, waits) and has_on_time_last(jobs, waits)
 
   claim jobs.size == waits.size and is_permutation(jobs, old jobs)
   claim every rank, job in jobs { may_stand_in(job, (old jobs)[rank], waits[rank]) }
-  claim is_listed(jobs, waits, jobs.size)
+  claim has_oldest_first(jobs, waits) and has_each_minute_in_order(jobs, waits)
 
   spec given = jobs
   var first = 0
@@ -140,7 +142,14 @@ fn order_each_minute(edit jobs: List<Job>, waits: [Span]) {
       waits[rank] == waits[last] and is_on_time(jobs[rank], waits[rank])
     }
 
-    invariant is_listed(jobs, waits, first)
+    invariant has_oldest_first(jobs, waits) and has_on_time_last(jobs, waits)
+
+    // The jobs before `first` are done, so each is in order with the rest of its minute.
+    invariant every later in 0..jobs.size {
+      every done in 0..min(first, later) {
+        if waits[done] == waits[later] { goes_before(jobs[done], jobs[later]) }
+      }
+    }
 
     if jobs[last].can_wait(wait) and waits.get(last + 1) == wait { continue }
     spec before = jobs
@@ -153,5 +162,20 @@ fn order_each_minute(edit jobs: List<Job>, waits: [Span]) {
     prove every rank in 0..jobs.size { may_stand_in(jobs[rank], before[rank], waits[rank]) }
 
     first = last + 1
+  }
+}
+
+// What's known of a minute before it's sorted: the jobs that aren't on time come first, in order.
+spec fn has_on_time_last(jobs: [Job], waits: [Int]) -> Bool {
+  jobs.size == waits.size and every later in 0..jobs.size {
+    every earlier in 0..later {
+      if waits[earlier] == waits[later] {
+        if is_on_time(jobs[earlier], waits[earlier]) {
+          is_on_time(jobs[later], waits[later])
+        } else {
+          goes_before(jobs[earlier], jobs[later])
+        }
+      }
+    }
   }
 }
