@@ -4,8 +4,9 @@ must be proved
 
 import ./jitter
 import ./pacing { Job, Limit }
+import ./serial_time { elapsed }
 import ./sigwindow {
-  Planner, RecordSet, Schedule, Serial, Signature, Window, elapsed, job_for, jobs_of, record_seed,
+  Planner, RecordSet, Schedule, Serial, Signature, Window, job_for, jobs_of, record_seed,
   refresh_in, waits_of,
 }
 

@@ -133,10 +133,8 @@ fn Planner.job(self, now: Serial, position: Size, records: RecordSet) -> Job {
 
   claim result.refresh == refresh_in(records, @policy, now)
 
-  if records.signature is some(present)
-      and present.usable_for(now, @policy.skew) is some(left)
-      and present.inception.seconds_until(now) is some(age) {
-    Job { position, refresh: left - @policy.skew - records.ttl - @policy.grace, age }
+  if records.signature is some(present) and present.usable_life(now, @policy.skew) is some(life) {
+    Job { position, refresh: life.left - @policy.skew - records.ttl - @policy.grace, age: life.age }
   } else {
     Job { position, refresh: none, age: 0 }
   }
@@ -145,11 +143,6 @@ fn Planner.job(self, now: Serial, position: Size, records: RecordSet) -> Job {
 fn mark_for(refresh: RefreshTime?, wait: Span, grace: u32) -> Mark {
   overdue = wait - (refresh else return :unsigned)
   if overdue <= 0 { :on_time } else if overdue <= grace { :late } else { :at_risk }
-}
-
-// The seconds from `from` forward to `to`, around the wrap if need be.
-internal spec fn elapsed(from: Serial, to: Serial) -> Int {
-  (Int(to.value) - from.value).floor_mod(1 << 32)
 }
 
 // The seconds until a usable signature's refresh time, or none if the record set is unsigned.

@@ -52,6 +52,11 @@ pub fn Serial.is_at_or_before(self, other: Serial) -> Bool {
   @seconds_until(other) is not none
 }
 
+// The seconds from `from` forward to `to`, around the wrap if need be.
+pub spec fn elapsed(from: Serial, to: Serial) -> Int {
+  (Int(to.value) - from.value).floor_mod(1 << 32)
+}
+
 // "Less than", as section 3.2 of RFC 1982 defines it.
 spec fn precedes(a: Serial, b: Serial) -> Bool {
   (a.value < b.value and b.value - a.value < half_cycle)

@@ -10,7 +10,7 @@ must terminate
 
 import ./jitter
 import ./pacing { Job, RefreshTime }
-import ./serial_time { max_span }
+import ./serial_time { elapsed, max_span }
 import ./signature
 import ./window
 
