@@ -6,8 +6,7 @@ import ./jitter
 import ./pacing { Job, Limit }
 import ./serial_time { elapsed }
 import ./sigwindow {
-  Planner, RecordSet, Schedule, Serial, Signature, Window, job_for, jobs_of, record_seed,
-  refresh_in, waits_of,
+  Planner, RecordSet, Schedule, Serial, Signature, Window, job_for, jobs_of, record_seed, waits_of,
 }
 
 // Serial comparison agrees with real time, whichever side of a wrap the two moments fall on.

@@ -75,7 +75,7 @@ pub fn Planner.schedule(
   var jobs = List<Job>(), refusals = List<Refusal>()
   for position, records in record_sets {
     invariant every job in jobs {
-      job.position < position and is_job_for(job, @policy, now, record_sets)
+      job.position < position and job == job_for(job.position, @policy, now, record_sets)
     }
 
     invariant jobs.all_distinct(job => job.position)
@@ -87,14 +87,14 @@ pub fn Planner.schedule(
     if @refusal(records.ttl) is some(reason) {
       refusals.push(Refusal { position, reason })
     } else {
-      jobs.push(@job(now, position, records))
+      jobs.push(@job(now, record_sets, position))
     }
   }
 
   if not pacing.can_fit(jobs.size, limit) { fail :backlog_too_long }
   spec queue = jobs
   waits = pacing.make_timetable(edit jobs, limit)
-  prove every job in jobs { is_job_for(job, @policy, now, record_sets) }
+  prove every job in jobs { job == job_for(job.position, @policy, now, record_sets) }
   prove every at in 0..record_sets.size {
     jobs.count(job => job.position == at) == queue.count(job => job.position == at)
   }
@@ -128,11 +128,12 @@ pub fn Planner.schedule(
 }
 
 // Judges the present signature by today's policy and time-to-live, whatever it was planned with.
-fn Planner.job(self, now: Serial, position: Size, records: RecordSet) -> Job {
-  require records.ttl <= @max_ttl()
+fn Planner.job(self, now: Serial, zone: [RecordSet], position: Size) -> Job {
+  require position < zone.size and zone[position].ttl <= @max_ttl()
 
-  claim result.refresh == refresh_in(records, @policy, now)
+  claim result == job_for(position, @policy, now, zone)
 
+  records = zone[position]
   if records.signature is some(present) and present.usable_life(now, @policy.skew) is some(life) {
     Job { position, refresh: life.left - @policy.skew - records.ttl - @policy.grace, age: life.age }
   } else {
@@ -145,30 +146,25 @@ fn mark_for(refresh: RefreshTime?, wait: Span, grace: u32) -> Mark {
   if overdue <= 0 { :on_time } else if overdue <= grace { :late } else { :at_risk }
 }
 
-// The seconds until a usable signature's refresh time, or none if the record set is unsigned.
-internal spec fn refresh_in(records: RecordSet, policy: Policy, now: Serial) -> Int? {
-  present = try records.signature
+// What the job of the record set at `position` should be. There's none if that's refused, or if the
+// zone has no such position.
+internal spec fn job_for(position: Size, policy: Policy, now: Serial, zone: [RecordSet]) -> Job? {
+  records = try zone.get(position)
+  if not has_room(policy, records.ttl) { return none }
+
+  present = records.signature else return unsigned_job(position)
+  age = elapsed(present.inception, now)
   left = elapsed(now, present.expiry)
-  is_usable = policy.skew <= elapsed(present.inception, now) < 1 << 31
+  is_usable = policy.skew <= age < 1 << 31
     and left < 1 << 31
     and elapsed(present.inception, present.expiry) < 1 << 31
-  if is_usable { left - policy.skew - records.ttl - policy.grace } else { none }
+  if not is_usable { return unsigned_job(position) }
+
+  refresh = try RefreshTime.of(left - policy.skew - records.ttl - policy.grace)
+  Job { position, refresh, age }
 }
 
-internal spec fn job_for(position: Size, policy: Policy, now: Serial, zone: [RecordSet]) -> Job {
-  unsigned = Job { position, refresh: none, age: 0 }
-  records = zone.get(position) else return unsigned
-  present = records.signature else return unsigned
-  refresh = refresh_in(records, policy, now) else return unsigned
-  Job { position, refresh: RefreshTime.of(refresh), age: elapsed(present.inception, now) }
-}
-
-spec fn is_job_for(job: Job, policy: Policy, now: Serial, zone: [RecordSet]) -> Bool {
-  job.position < zone.size
-    and has_room(policy, zone[job.position].ttl)
-    and job.refresh == refresh_in(zone[job.position], policy, now)
-    and job == job_for(job.position, policy, now, zone)
-}
+spec fn unsigned_job(position: Size) -> Job { Job { position, refresh: none, age: 0 } }
 
 spec fn has_each_once(schedule: Schedule, size: Int) -> Bool {
   every position in 0..size {
@@ -202,21 +198,21 @@ internal spec fn waits_of(signings: [Signing], now: Serial) -> [Int] {
   signings.map(signing => elapsed(now, signing.time))
 }
 
-spec fn replaced_refresh(signing: Signing, policy: Policy, now: Serial, zone: [RecordSet]) -> Int? {
-  refresh_in(try zone.get(signing.position), policy, now)
-}
-
+// The job of each signing. `is_marked` says that each has one.
 internal spec fn jobs_of(
   signings: [Signing],
   policy: Policy,
   now: Serial,
   zone: [RecordSet],
 ) -> [Job] {
-  signings.map(signing => job_for(signing.position, policy, now, zone))
+  signings.map(
+    signing => job_for(signing.position, policy, now, zone) else unsigned_job(signing.position)
+  )
 }
 
 spec fn is_marked(signing: Signing, policy: Policy, now: Serial, zone: [RecordSet]) -> Bool {
-  refresh = replaced_refresh(signing, policy, now, zone) else return signing.mark == :unsigned
+  job = job_for(signing.position, policy, now, zone) else return false
+  refresh = job.refresh else return signing.mark == :unsigned
   wait = elapsed(now, signing.time)
   match signing.mark {
     :unsigned => false
