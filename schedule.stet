@@ -72,14 +72,56 @@ pub fn Planner.schedule(
 
   if limit == 0 { fail :limit_is_zero }
 
+  var (jobs, refusals) = @jobs_and_refusals(now, record_sets)
+  if not pacing.can_fit(jobs.size, limit) { fail :backlog_too_long }
+
+  waits = pacing.make_timetable(edit jobs, limit)
+  Schedule { signings: @signings(now, zone_seed, record_sets, jobs, waits), refusals }
+}
+
+spec fn has_each_once(schedule: Schedule, size: Int) -> Bool {
+  every position in 0..size {
+    schedule.signings.count(signing => signing.position == position)
+        + schedule.refusals.count(refusal => refusal.position == position)
+      == 1
+  }
+}
+
+// The job of each signing. `is_marked` says that each has one.
+internal spec fn jobs_of(
+  signings: [Signing],
+  policy: Policy,
+  now: Serial,
+  zone: [RecordSet],
+) -> [Job] {
+  signings.map(
+    signing => job_for(signing.position, policy, now, zone) else unsigned_job(signing.position)
+  )
+}
+
+internal spec fn waits_of(signings: [Signing], now: Serial) -> [Int] {
+  signings.map(signing => elapsed(now, signing.time))
+}
+
+// Returns a job for each record set that `plan` would accept, and a refusal for each of the others.
+fn Planner.jobs_and_refusals(self, now: Serial, zone: [RecordSet]) -> (List<Job>, List<Refusal>) {
+  claim every job in result.0 { job == job_for(job.position, @policy, now, zone) }
+  claim result.0.all_distinct(job => job.position)
+  claim result.0.size == zone.count(records => has_room(@policy, records.ttl))
+  claim are_refused(result.1, self, zone)
+  claim every at in 0..zone.size {
+    result.0.count(job => job.position == at) + result.1.count(refusal => refusal.position == at)
+      == 1
+  }
+
   var jobs = List<Job>(), refusals = List<Refusal>()
-  for position, records in record_sets {
+  for position, records in zone {
     invariant every job in jobs {
-      job.position < position and job == job_for(job.position, @policy, now, record_sets)
+      job.position < position and job == job_for(job.position, @policy, now, zone)
     }
 
     invariant jobs.all_distinct(job => job.position)
-    invariant every at in 0..record_sets.size {
+    invariant every at in 0..zone.size {
       jobs.count(job => job.position == at) + refusals.count(refusal => refusal.position == at)
         == Int(at < position)
     }
@@ -87,44 +129,21 @@ pub fn Planner.schedule(
     if @refusal(records.ttl) is some(reason) {
       refusals.push(Refusal { position, reason })
     } else {
-      jobs.push(@job(now, record_sets, position))
+      jobs.push(@job(now, zone, position))
     }
   }
 
-  if not pacing.can_fit(jobs.size, limit) { fail :backlog_too_long }
-  spec queue = jobs
-  waits = pacing.make_timetable(edit jobs, limit)
-  prove every job in jobs { job == job_for(job.position, @policy, now, record_sets) }
-  prove every at in 0..record_sets.size {
-    jobs.count(job => job.position == at) == queue.count(job => job.position == at)
+  (jobs, refusals)
+}
+
+spec fn are_refused(refusals: [Refusal], planner: Planner, zone: [RecordSet]) -> Bool {
+  every at, refusal in refusals {
+    refusal.position < zone.size
+      and (at == 0 or refusals[at - 1].position < refusal.position)
+      and not has_room(planner.policy, zone[refusal.position].ttl)
+      and refusal.reason.ttl == zone[refusal.position].ttl
+      and refusal.reason.max_ttl == planner.max_ttl()
   }
-
-  var signings = List<Signing>()
-  for rank, job in jobs {
-    invariant signings.size == rank
-    invariant every done, signing in signings { signing.position == jobs[done].position }
-    invariant every done, signing in signings { elapsed(now, signing.time) == waits[done] }
-    invariant every signing in signings { is_marked(signing, @policy, now, record_sets) }
-    invariant every at in 0..record_sets.size {
-      signings.count(signing => signing.position == at)
-        == jobs[..rank].count(each => each.position == at)
-    }
-
-    records = record_sets[job.position]
-    time = now.plus(waits[rank])
-    seed = record_seed(zone_seed, records.owner, records.record_type)
-    signings.push(Signing {
-      position: job.position,
-      time,
-      window: @window(time, records.ttl, seed),
-      mark: mark_for(job.refresh, waits[rank], @policy.grace),
-    })
-  }
-
-  prove waits_of(signings, now) == waits
-  prove jobs_of(signings, @policy, now, record_sets) == jobs
-
-  Schedule { signings, refusals }
 }
 
 // Judges the present signature by today's policy and time-to-live, whatever it was planned with.
@@ -139,11 +158,6 @@ fn Planner.job(self, now: Serial, zone: [RecordSet], position: Size) -> Job {
   } else {
     Job { position, refresh: none, age: 0 }
   }
-}
-
-fn mark_for(refresh: RefreshTime?, wait: Span, grace: u32) -> Mark {
-  overdue = wait - (refresh else return :unsigned)
-  if overdue <= 0 { :on_time } else if overdue <= grace { :late } else { :at_risk }
 }
 
 // What the job of the record set at `position` should be. There's none if that's refused, or if the
@@ -166,22 +180,48 @@ internal spec fn job_for(position: Size, policy: Policy, now: Serial, zone: [Rec
 
 spec fn unsigned_job(position: Size) -> Job { Job { position, refresh: none, age: 0 } }
 
-spec fn has_each_once(schedule: Schedule, size: Int) -> Bool {
-  every position in 0..size {
-    schedule.signings.count(signing => signing.position == position)
-        + schedule.refusals.count(refusal => refusal.position == position)
-      == 1
-  }
-}
+// Turns each job and its wait into a signing, with a window and a mark.
+fn Planner.signings(
+  self,
+  now: Serial,
+  zone_seed: u64,
+  zone: [RecordSet],
+  jobs: [Job],
+  waits: [Span],
+) -> List<Signing> {
+  require waits.size == jobs.size
+  proved require every job in jobs { job == job_for(job.position, @policy, now, zone) }
 
-spec fn are_refused(refusals: [Refusal], planner: Planner, zone: [RecordSet]) -> Bool {
-  every at, refusal in refusals {
-    refusal.position < zone.size
-      and (at == 0 or refusals[at - 1].position < refusal.position)
-      and not has_room(planner.policy, zone[refusal.position].ttl)
-      and refusal.reason.ttl == zone[refusal.position].ttl
-      and refusal.reason.max_ttl == planner.max_ttl()
+  claim jobs_of(result, @policy, now, zone) == jobs and waits_of(result, now) == waits
+  claim every signing in result { is_planned(signing, @policy, zone_seed, zone) }
+  claim every signing in result { is_marked(signing, @policy, now, zone) }
+  claim every at in 0..zone.size {
+    result.count(signing => signing.position == at) == jobs.count(job => job.position == at)
   }
+
+  var signings = List<Signing>()
+  for rank, job in jobs {
+    invariant signings.size == rank
+    invariant every done, signing in signings { signing.position == jobs[done].position }
+    invariant every done, signing in signings { elapsed(now, signing.time) == waits[done] }
+    invariant every signing in signings { is_marked(signing, @policy, now, zone) }
+    invariant every at in 0..zone.size {
+      signings.count(signing => signing.position == at)
+        == jobs[..rank].count(each => each.position == at)
+    }
+
+    records = zone[job.position]
+    time = now.plus(waits[rank])
+    seed = record_seed(zone_seed, records.owner, records.record_type)
+    signings.push(Signing {
+      position: job.position,
+      time,
+      window: @window(time, records.ttl, seed),
+      mark: mark_for(job.refresh, waits[rank], @policy.grace),
+    })
+  }
+
+  signings
 }
 
 spec fn is_planned(signing: Signing, policy: Policy, zone_seed: u64, zone: [RecordSet]) -> Bool {
@@ -194,20 +234,9 @@ spec fn is_planned(signing: Signing, policy: Policy, zone_seed: u64, zone: [Reco
       == records.ttl + policy.skew + policy.grace
 }
 
-internal spec fn waits_of(signings: [Signing], now: Serial) -> [Int] {
-  signings.map(signing => elapsed(now, signing.time))
-}
-
-// The job of each signing. `is_marked` says that each has one.
-internal spec fn jobs_of(
-  signings: [Signing],
-  policy: Policy,
-  now: Serial,
-  zone: [RecordSet],
-) -> [Job] {
-  signings.map(
-    signing => job_for(signing.position, policy, now, zone) else unsigned_job(signing.position)
-  )
+fn mark_for(refresh: RefreshTime?, wait: Span, grace: u32) -> Mark {
+  overdue = wait - (refresh else return :unsigned)
+  if overdue <= 0 { :on_time } else if overdue <= grace { :late } else { :at_risk }
 }
 
 spec fn is_marked(signing: Signing, policy: Policy, now: Serial, zone: [RecordSet]) -> Bool {
