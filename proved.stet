@@ -10,5 +10,6 @@ import ./jitter
 import ./pacing { Job, Limit }
 import ./serial_time { elapsed }
 import ./sigwindow {
-  Planner, RecordSet, Schedule, Serial, Signature, Window, job_for, jobs_of, record_seed, waits_of,
+  Planner, RecordSet, Schedule, Serial, Signature, Signing, Window, job_for, jobs_of, record_seed,
+  waits_of,
 }

@@ -69,28 +69,55 @@ pub fn keeps_the_spread_when_cut_short(retirement: Retirement, seeds: [u64; 2]) 
   first_wait - second_wait == jitter.draw(seeds[1], bound) - jitter.draw(seeds[0], bound)
 }
 
-// A scheduled signer uses its old key if the window expires at or before the cut-off. No such
-// signature is valid after the cut-off, until the counter comes round to its inception again. The
-// next key isn't needed until `validity` before the cut-off, and takes over within `max_jitter`.
-pub fn retires_its_key(request: Request, rank: Size, cut_off: Moment, clock: Moment) -> Bool {
+// README.md's rule for a scheduled signer, which otherwise uses its next key.
+spec fn uses_old_key(signing: Signing, cut_off: Moment) -> Bool {
+  signing.window.expiry.is_at_or_before(Serial.at(cut_off))
+}
+
+// The real time of a signing, in seconds since 1970.
+spec fn signed_at(signing: Signing, now: Moment) -> Int {
+  now.seconds() + elapsed(Serial.at(now), signing.time)
+}
+
+// The rule compares the window's expiry with the cut-off. If those two are 2^31 seconds or more
+// apart, their 32-bit times can't show which is first, so the laws below promise nothing.
+spec fn can_compare(signing: Signing, now: Moment, cut_off: Moment) -> Bool {
+  expiry = signed_at(signing, now) + elapsed(signing.time, signing.window.expiry)
+  (cut_off.seconds() - expiry).abs() < 1 << 31
+}
+
+// No new signature by the old key is valid after the cut-off, until the counter comes round to its
+// inception again.
+pub proof fn old_key_ends_by_cut_off(request: Request, rank: Size, cut_off: Moment, clock: Moment) {
   require cut_off.seconds() < clock.seconds()
 
-  claim result
+  claim if request.schedule() returns schedule and schedule.signings.get(rank) is some(signing) {
+    age = clock.seconds() - signed_at(signing, request.now) + request.planner.policy.skew
+    if can_compare(signing, request.now, cut_off)
+        and uses_old_key(signing, cut_off)
+        and age < 1 << 32 {
+      not signing.window.is_valid_at(Serial.at(clock))
+    }
+  }
+}
 
-  schedule = request.schedule() catch _ { return true }
-  signing = schedule.signings.get(rank) else return true
-  wait = Serial.at(request.now).seconds_until(signing.time) else return false
-  lifetime = signing.time.seconds_until(signing.window.expiry) else return false
-  signed = request.now.seconds() + wait
+// The next key isn't needed for a signing that's `validity` or more before the cut-off.
+pub proof fn next_key_is_not_needed_early(request: Request, rank: Size, cut_off: Moment) {
+  claim if request.schedule() returns schedule and schedule.signings.get(rank) is some(signing) {
+    left = cut_off.seconds() - signed_at(signing, request.now)
+    if can_compare(signing, request.now, cut_off) and left >= request.planner.policy.validity {
+      uses_old_key(signing, cut_off)
+    }
+  }
+}
 
-  // They have no order.
-  if (cut_off.seconds() - signed - lifetime).abs() >= 1 << 31 { return true }
-
-  policy = request.planner.policy
-  left = cut_off.seconds() - signed
-  if not signing.window.expiry.is_at_or_before(Serial.at(cut_off)) { return left < policy.validity }
-
-  has_come_round = clock.seconds() - signed >= (1 << 32) - Int(policy.skew)
-  left >= Int(policy.validity) - policy.max_jitter
-    and (has_come_round or not signing.window.is_valid_at(Serial.at(clock)))
+// Once `max_jitter` more has gone by, every signing gets the next key.
+pub proof fn next_key_takes_over(request: Request, rank: Size, cut_off: Moment) {
+  claim if request.schedule() returns schedule and schedule.signings.get(rank) is some(signing) {
+    policy = request.planner.policy
+    left = cut_off.seconds() - signed_at(signing, request.now)
+    if can_compare(signing, request.now, cut_off) and left < policy.validity - policy.max_jitter {
+      not uses_old_key(signing, cut_off)
+    }
+  }
 }
