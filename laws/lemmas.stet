@@ -49,6 +49,17 @@ proof fn fills_no_minute_over(waits: [Int], limit: Limit, wait: Int) {
   }
 }
 
+// A signature that spans less than half a cycle is valid at each real time within it.
+proof fn is_valid_in_real_time(signature: Signature, now: Moment, clock: Moment) {
+  spec age = elapsed(signature.inception, Serial.at(now))
+  spec left = elapsed(Serial.at(now), signature.expiry)
+
+  claim if age + left < 1 << 31 and -age <= clock.seconds() - now.seconds() <= left {
+    signature.inception.is_at_or_before(Serial.at(clock))
+      and Serial.at(clock).is_at_or_before(signature.expiry)
+  }
+}
+
 // No record set that `plan` accepts is left out.
 proof fn is_signed_if_accepted(request: Request, position: Size) {
   require position < request.zone.size and request.zone[position].ttl <= request.planner.max_ttl()
@@ -58,6 +69,10 @@ proof fn is_signed_if_accepted(request: Request, position: Size) {
   }
 
   if request.schedule() returns schedule {
+    // It's counted once, and not among the refusals.
+    prove schedule.signings.count(signing => signing.position == position)
+        + schedule.refusals.count(refusal => refusal.position == position)
+      == 1
     prove every refusal in schedule.refusals { refusal.position != position }
     prove schedule.refusals.count(refusal => refusal.position == position) == 0
     prove schedule.signings.count(signing => signing.position == position) == 1

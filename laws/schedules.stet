@@ -15,7 +15,7 @@ fn Request.schedule(self) -> Schedule {
   @planner.schedule(Serial.at(@now), @zone_seed, @limit, @zone)
 }
 
-// Every scheduled window is the ordinary plan at its time, so all of the laws above hold of it.
+// Every scheduled window is the ordinary plan at its time, so all of the laws of plans hold of it.
 pub fn is_ordinary_plan(request: Request, rank: Size) -> Bool {
   claim result
 
@@ -118,6 +118,14 @@ pub fn is_accepted_until_replaced(request: Request, rank: Size, answer: Answer) 
   is_replaced = answer.served.seconds() > request.now.seconds() + wait
   is_dropped = answer.used.seconds() > answer.served.seconds() + records.ttl
   clock = Serial.at(answer.resolver_clock)
+
+  // The mark leaves room for the time-to-live and the skew margin.
+  spec now = Serial.at(request.now)
+  spec skew = request.planner.policy.skew
+  prove wait + records.ttl + skew <= elapsed(now, present.expiry)
+  prove skew <= elapsed(present.inception, now)
+  proof is_valid_in_real_time(present, request.now, answer.resolver_clock)
+
   is_replaced
     or is_dropped
     or (present.inception.is_at_or_before(clock) and clock.is_at_or_before(present.expiry))
