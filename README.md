@@ -30,7 +30,7 @@ sign from 1799996400 to 1801188042
 sign again at 1800924942
 ```
 
-demo/main.stet plans a small zone across the wrap, and rolls its keys. Run it with `stet run demo/main.stet`.
+demo/main.stet plans a small zone across the wrap, and shows the opt-out. Run it with `stet run demo/main.stet`.
 
 ## A plan
 All lengths of time are in seconds.

@@ -228,7 +228,7 @@ spec fn is_planned(signing: Signing, policy: Policy, zone_seed: u64, zone: [Reco
   records = zone.get(signing.position) else return false
   seed = jitter.seed_for(zone_seed, records.owner, records.record_type)
   has_room(policy, records.ttl)
-    and follows(signing.window, policy, signing.time)
+    and is_full_window(signing.window, policy, signing.time)
     and has_jitter_of(signing.window, policy, signing.time, seed)
     and elapsed(signing.window.refresh, signing.window.expiry)
       == records.ttl + policy.skew + policy.grace

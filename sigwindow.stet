@@ -95,7 +95,7 @@ TtlTooLong is Shown {
 pub fn Planner.plan(self, now: Serial, ttl: u32, seed: u64) -> Window fails TtlTooLong {
   claim succeeds == has_room(@policy, ttl)
   claim if fails refusal { refusal.ttl == ttl and refusal.max_ttl == @max_ttl() }
-  claim if succeeds { follows(result, @policy, now) }
+  claim if succeeds { is_full_window(result, @policy, now) }
   claim if succeeds { has_jitter_of(result, @policy, now, seed) }
 
   claim if succeeds {
@@ -126,8 +126,10 @@ CutOffError is Shown {
   }
 }
 
-// Plans as `plan` does, for a key that's being retired. `cut_off` is the last second in which the
-// signature may be valid, and a plan that would run past it is cut short.
+// Plans as `plan` does, for a signer that goes by single plans and is retiring its key. `cut_off`
+// is the last second in which the signature may be valid, and a plan that would run past it is cut
+// short. A signer that goes by schedules mustn't use these windows. A schedule counts on full ones,
+// and shorter ones come due again together, and can expire while they wait.
 pub fn Planner.plan_until(self, now: Serial, ttl: u32, seed: u64, cut_off: Serial) -> Window
     fails CutOffError | TtlTooLong {
   spec left = elapsed(now, cut_off)
@@ -153,7 +155,7 @@ pub fn Planner.plan_until(self, now: Serial, ttl: u32, seed: u64, cut_off: Seria
   }
 
   claim if succeeds {
-    is_in_order(result, now) and result.expiry.is_at_or_before(cut_off)
+    has_ordered_times(result, now) and result.expiry.is_at_or_before(cut_off)
   }
 
   if not now.is_before(cut_off) { fail CutOffError.passed }
@@ -167,13 +169,13 @@ pub fn Planner.plan_until(self, now: Serial, ttl: u32, seed: u64, cut_off: Seria
   window
 }
 
-// Plans as `plan` does, but accepts a time-to-live that `plan` refuses, for an operator who wants
-// short signatures while rolling keys. The window then leaves no room for caches, though it's still
-// refreshed in time for the zone's own servers.
+// Plans as `plan` does, but accepts a time-to-live that `plan` refuses, for an operator who needs
+// signatures that short, as some do while rolling keys. The window then leaves no room for caches,
+// though it's still refreshed in time for the zone's own servers. Retiring a key doesn't need it.
 pub restricted fn Planner.plan_despite_ttl(self, now: Serial, ttl: u32, seed: u64) -> Window {
   weakens "A cached answer may outlive its signature, and resolvers may then reject it."
 
-  claim follows(result, @policy, now)
+  claim is_full_window(result, @policy, now)
   claim has_jitter_of(result, @policy, now, seed)
   claim result.refresh.seconds_until(result.expiry) is some(left)
     and left == (if has_room(@policy, ttl) { ttl } else { 0 }) + @policy.skew + @policy.grace
@@ -204,16 +206,18 @@ spec fn has_room(policy: Policy, ttl: u32) -> Bool {
   ttl + policy.skew + policy.grace + policy.max_jitter < policy.validity
 }
 
-// What holds of every plan that isn't cut short, whatever its time-to-live.
-spec fn follows(plan: Window, policy: Policy, now: Serial) -> Bool {
+// The window is backdated by the skew margin, lasts the whole validity less at most the greatest
+// jitter, and has its times in order. That's so of every plan that isn't cut short.
+spec fn is_full_window(plan: Window, policy: Policy, now: Serial) -> Bool {
   plan.inception.seconds_until(now) is some(backdated)
     and backdated == policy.skew
     and now.seconds_until(plan.expiry) is some(lifetime)
     and policy.validity - policy.max_jitter <= lifetime <= policy.validity
-    and is_in_order(plan, now)
+    and has_ordered_times(plan, now)
 }
 
-spec fn is_in_order(plan: Window, now: Serial) -> Bool {
+// Inception, now, refresh and expiry come in that order, and the plan isn't due yet.
+spec fn has_ordered_times(plan: Window, now: Serial) -> Bool {
   plan.inception.is_at_or_before(now)
     and now.is_before(plan.refresh)
     and plan.inception.is_before(plan.refresh)

@@ -1,6 +1,7 @@
-// Plans signatures for a small zone, and then rolls its keys with short signatures.
+// Plans signatures for a small zone, and then shows the opt-out. README.md says how to retire a
+// key, which doesn't need the opt-out.
 
-import sigwindow { Planner, Policy, Serial, Window, record_seed }
+import sigwindow { Planner, Policy, RecordSet, Serial, Window, record_seed }
 
 const minute = 60
 const hour = 60 * minute
@@ -9,40 +10,43 @@ const day = 24 * hour
 // A real signer picks this once for each zone, and keeps it with the zone's settings.
 const zone_seed = 2027
 
-data RecordSet { owner: Text, record_type: u16, ttl: u32 }
-
-const dnskey = RecordSet { owner: "example.", record_type: 48, ttl: day }
+const dnskey = RecordSet { owner: "example.".bytes, record_type: 48, ttl: day }
 
 const zone: List<RecordSet> = [
   dnskey,
-  RecordSet { owner: "www.example.", record_type: 1, ttl: 5 * minute },
-  RecordSet { owner: "mail.example.", record_type: 1, ttl: 5 * minute },
-  RecordSet { owner: "archive.example.", record_type: 16, ttl: 30 * day },
+  RecordSet { owner: "www.example.".bytes, record_type: 1, ttl: 5 * minute },
+  RecordSet { owner: "mail.example.".bytes, record_type: 1, ttl: 5 * minute },
+  RecordSet { owner: "archive.example.".bytes, record_type: 16, ttl: 30 * day },
 ]
 
-fn RecordSet.seed(self) -> u64 { record_seed(zone_seed, @owner, @record_type) }
+fn seed_of(records: RecordSet) -> u64 { record_seed(zone_seed, records.owner, records.record_type) }
 
-fn print_plan(owner: Str, plan: Window) {
+fn print_row(records: RecordSet, text: Str) {
+  Console.print("  {records.owner.utf8_lossy().pad_end(17)}{text}")
+}
+
+fn print_plan(records: RecordSet, plan: Window) {
   times = "inception {plan.inception.value}, refresh {plan.refresh.value}"
-  Console.print("  {owner.pad_end(17)}{times}, expiry {plan.expiry.value}")
+  print_row(records, "{times}, expiry {plan.expiry.value}")
 }
 
 fn plan_zone(now: Serial) {
   policy = Policy { validity: 14 * day, max_jitter: 12 * hour, skew: hour, grace: 3 * day }
   planner = Planner.new(policy)
   for records in zone {
-    plan = planner.plan(now, records.ttl, records.seed()) catch refusal {
-      Console.print("  {records.owner.pad_end(17)}refused: {refusal}")
+    plan = planner.plan(now, records.ttl, seed_of(records)) catch refusal {
+      print_row(records, "refused: {refusal}")
       continue
     }
 
-    print_plan(records.owner, plan)
+    print_plan(records, plan)
   }
 }
 
-fn roll_keys(now: Serial) {
+// `plan` would refuse this, since a cached answer could outlive the signature.
+fn plan_with_opt_out(now: Serial) {
   policy = Policy { validity: 6 * hour, max_jitter: 10 * minute, skew: hour, grace: hour }
-  print_plan(dnskey.owner, Planner.new(policy).plan_despite_ttl(now, dnskey.ttl, dnskey.seed()))
+  print_plan(dnskey, Planner.new(policy).plan_despite_ttl(now, dnskey.ttl, seed_of(dnskey)))
 }
 
 fn main() {
@@ -50,6 +54,6 @@ fn main() {
   now = Serial { value: 4_294_000_000 }
   Console.print("The zone at {now.value}, 11 days before the counter wraps:")
   plan_zone(now)
-  Console.print("Rolling keys, with a signature that's shorter than its time-to-live:")
-  roll_keys(now)
+  Console.print("With the opt-out, a signature that's shorter than its time-to-live:")
+  plan_with_opt_out(now)
 }

@@ -1,6 +1,6 @@
 import system { FakeLog, FakeStdout }
 
-test "the demo plans across the wrap, is refused once, and rolls its keys" {
+test "the demo plans across the wrap, is refused once, and uses the opt-out" {
   var stdout = FakeStdout.new()
   code = with Console = edit stdout, Log = FakeLog.new() { main() }
   expect code == 0
@@ -11,7 +11,7 @@ test "the demo plans across the wrap, is refused once, and rolls its keys" {
     "  mail.example.    inception 4293996400, refresh 4294920936, expiry 216740",
     "  archive.example. refused: an answer cached for 2592000s could outlive its signature: "
       + "the policy has room for 903599s",
-    "Rolling keys, with a signature that's shorter than its time-to-live:",
+    "With the opt-out, a signature that's shorter than its time-to-live:",
     "  example.         inception 4293996400, refresh 4294014393, expiry 4294021593",
   ]
 }
