@@ -35,6 +35,13 @@ proof fn goes_by_its_turn(listed: [Job], queue: [Job], waits: [Int], limit: Limi
   }
 }
 
+// If each wait leaves room, none is shorter than one before it.
+proof fn keeps_waits_in_order(waits: [Int], limit: Limit) {
+  require every rank in 0..waits.size { pacing.leaves_room(waits, rank, limit) }
+
+  claim pacing.never_fall(waits)
+}
+
 // If each wait leaves room, none comes up more often than the limit.
 proof fn fills_no_minute_over(waits: [Int], limit: Limit, wait: Int) {
   require every rank in 0..waits.size { pacing.leaves_room(waits, rank, limit) }
