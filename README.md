@@ -175,41 +175,7 @@ day 21: sign until 1803037842 with the next key
 - **Don't swap a schedule's window for `plan_until`'s.** A schedule counts on each signing getting a full window. Shorter ones come due again together, and can expire while they wait.
 
 ### Retiring a key, if you go by single plans
-`planner.plan_until(now, ttl, seed, cut_off)` plans as `plan` does, but ends the signature by the cut-off. It's for a signer that signs again when a plan `is_due`.
-
-```stet
-import dns/sigwindow { Planner, Policy, Serial, record_seed }
-
-const hour = 3_600
-const day = 24 * hour
-const zone_seed = 2027
-
-fn main() {
-  policy = Policy { validity: 14 * day, max_jitter: 12 * hour, skew: hour, grace: 3 * day }
-  planner = Planner.new(policy)
-  seed = record_seed(zone_seed, "www.example.", 1)
-  cut_off = Serial { value: 1_802_592_000 }
-
-  for days in [30, 5, 3, 0] {
-    now = cut_off.minus(days * day)  // A real signer uses Serial.at(Clock.now()).
-    plan = planner.plan_until(now, ttl: 300, seed: seed, cut_off: cut_off) catch refusal {
-      Console.print("{days} days ahead: {refusal}")
-      continue
-    }
-
-    Console.print("{days} days ahead: refresh {plan.refresh.value}, expiry {plan.expiry.value}")
-  }
-}
-```
-
-It prints:
-
-```text
-30 days ahead: refresh 1800924942, expiry 1801188042
-5 days ahead: refresh 1802307342, expiry 1802570442
-3 days ahead: the cut-off is so near that the signature would be due as soon as it was made
-0 days ahead: the cut-off has passed
-```
+`planner.plan_until(now, ttl, seed, cut_off)` plans as `plan` does, but ends the signature by the cut-off. It's for a signer that signs again when a plan `is_due`. `stet run demo/cut_off.stet` shows it at work.
 
 A plan that expires at or before the cut-off is unchanged. Any other is cut short, and keeps its inception. It keeps its jitter too, so that the zone doesn't come due all at once:
 
