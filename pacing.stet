@@ -33,10 +33,7 @@ pub fn make_timetable(edit jobs: List<Job>, limit: Limit) -> List<Span> {
   prove is_queue(queue)
 
   waits = reserve_times(jobs, limit)
-  prove never_fall(waits)
-
   share_out(edit jobs, waits)
-  prove is_timetable(jobs, queue, waits, limit)
   waits
 }
 

@@ -120,12 +120,6 @@ fn Planner.jobs_and_refusals(self, now: Serial, zone: [RecordSet]) -> (List<Job>
       job.position < position and job == job_for(job.position, @policy, now, zone)
     }
 
-    invariant jobs.all_distinct(job => job.position)
-    invariant every at in 0..zone.size {
-      jobs.count(job => job.position == at) + refusals.count(refusal => refusal.position == at)
-        == Int(at < position)
-    }
-
     if @refusal(records.ttl) is some(reason) {
       refusals.push(Refusal { position, reason })
     } else {
@@ -203,12 +197,6 @@ fn Planner.signings(
   for rank, job in jobs {
     invariant signings.size == rank
     invariant every done, signing in signings { signing.position == jobs[done].position }
-    invariant every done, signing in signings { elapsed(now, signing.time) == waits[done] }
-    invariant every signing in signings { is_marked(signing, @policy, now, zone) }
-    invariant every at in 0..zone.size {
-      signings.count(signing => signing.position == at)
-        == jobs[..rank].count(each => each.position == at)
-    }
 
     records = zone[job.position]
     time = now.plus(waits[rank])

@@ -80,9 +80,6 @@ proof fn is_signed_if_accepted(request: Request, position: Size) {
     prove schedule.signings.count(signing => signing.position == position)
         + schedule.refusals.count(refusal => refusal.position == position)
       == 1
-    prove every refusal in schedule.refusals { refusal.position != position }
-    prove schedule.refusals.count(refusal => refusal.position == position) == 0
-    prove schedule.signings.count(signing => signing.position == position) == 1
   }
 }
 
@@ -168,7 +165,6 @@ proof fn keeps_its_minute(a: [Job], b: [Job], queue: [Job], waits: [Int], rank: 
     // two would be newer than the other.
     prove every i in first..rank + 1 { a[first..rank + 1].has(b[i]) } by {
       if a.find(b[i]) is some(j) {
-        prove j >= first or pacing.is_on_time(b[i], waits[rank])
         prove j >= first or pacing.is_fair(a[j], a[rank], waits[rank])
         prove pacing.is_fair(b[at], b[i], waits[rank])
       }

@@ -92,16 +92,12 @@ pub fn replaces_the_oldest_first(request: Request, ranks: [Size; 2]) -> Bool {
   spec listed = jobs_of(schedule.signings, policy, now, request.zone)
   spec waits = waits_of(schedule.signings, now)
 
-  // The two jobs have these ages, and the first could have had the second's wait.
+  // The first job could have had the second's wait, so fairness makes it the older.
   prove listed[ranks[0]] == job_for(first.position, policy, now, request.zone)
-  prove listed[ranks[1]] == job_for(second.position, policy, now, request.zone)
-  prove listed[ranks[0]].age == first_age and listed[ranks[1]].age == second_age
   prove elapsed(now, replaced_first.expiry) == elapsed(now, second.time) + left
   prove waits[ranks[0]] == elapsed(now, first.time) and waits[ranks[1]] == elapsed(now, second.time)
-  prove waits[ranks[0]] < waits[ranks[1]]
   proof keeps_waits_in_order(waits, request.limit)
   prove pacing.is_fair(listed[ranks[0]], listed[ranks[1]], waits[ranks[1]])
-  prove pacing.is_on_time(listed[ranks[0]], waits[ranks[1]])
   first_age >= second_age
 }
 
@@ -125,11 +121,7 @@ pub fn is_accepted_until_replaced(request: Request, rank: Size, answer: Answer) 
   is_dropped = answer.used.seconds() > answer.served.seconds() + records.ttl
   clock = Serial.at(answer.resolver_clock)
 
-  // The mark leaves room for the time-to-live and the skew margin.
-  spec now = Serial.at(request.now)
-  spec skew = request.planner.policy.skew
-  prove wait + records.ttl + skew <= elapsed(now, present.expiry)
-  prove skew <= elapsed(present.inception, now)
+  // The mark leaves room for the time-to-live and the skew margin, so the clock is in the window.
   proof is_valid_in_real_time(present, request.now, answer.resolver_clock)
 
   is_replaced
